@@ -1,0 +1,105 @@
+// The input's format: a CSV header, and then one line for each user.
+
+pub type Group = control | treatment
+
+// The numbers in a user's row. Spending may be negative, after a refund.
+pub table Column     | is_count: Bool {
+  spend_cents_before | false
+  visits_before      | true
+  purchases_before   | true
+  spend_cents        | false
+  visits             | true
+  purchases          | true
+}
+
+pub const column_count = 6
+
+// `values` is in the order of `Column`.
+pub data User { group: Group, values: [Int; column_count] }
+
+// What the input calls the two groups.
+pub data GroupNames { control: Text = "control", treatment: Text = "treatment" }
+
+pub type Problem =
+  | no_header
+  | missing_column(Text)
+  | repeated_column(Text)
+  | unclosed_quote
+  | wrong_width(found: Int, expected: Int)
+  | unknown_group(GroupNames)
+  | bad_number(Column)
+
+pub fn Problem.message(self) -> Text {
+  match self {
+    :no_header => "the input is empty, with no header"
+    :missing_column(name) => "the header has no column named {name}"
+    :repeated_column(name) => "the header has more than one column named {name}"
+    :unclosed_quote => "a quote isn't closed by the end of the line"
+    :wrong_width(found, expected) => "expected {expected} cells, but found {found}"
+    :unknown_group(names) => "the group has to be {names.control} or {names.treatment}"
+    :bad_number(column) if column.is_count =>
+      "{column.name} has to be a whole number from 0 up, which fits in 64 bits"
+    :bad_number(column) => "{column.name} has to be a whole number, which fits in 64 bits"
+  }
+}
+
+// Which cell of a row holds what, as the header says. Cells that it doesn't name are ignored.
+pub type Layout {
+  pub readonly names: GroupNames,
+  pub readonly width: Size,
+  pub readonly group_cell: Size,
+  pub readonly value_cells: [Size; column_count],
+}
+
+pub fn Layout.from_header(line: [u8], names: GroupNames) -> Layout {
+  titles = split_cells(line.strip_prefix("\u{feff}") else line)
+  group_cell = find_title(titles, "group")
+  var value_cells: [Size; column_count] = [0; column_count]
+  for column in Column.all { value_cells[Int(column)] = find_title(titles, column.name) }
+  Layout { names, width: titles.size, group_cell, value_cells }
+}
+
+fn find_title(titles: [[u8]], name: Str) -> Size {
+  at = titles.find_where(title => title == name.bytes) else fail Problem.missing_column(name)
+  if titles.count(title => title == name.bytes) > 1 { fail Problem.repeated_column(name) }
+  at
+}
+
+// Reads one line, without its ending.
+pub fn Layout.parse_row(self, line: [u8]) -> User {
+  cells = split_cells(line)
+  if cells.size != @width { fail Problem.wrong_width(cells.size, @width) }
+  group = @group_named(cells[@group_cell]) else fail Problem.unknown_group(@names)
+
+  var values = [0; column_count]
+  for column in Column.all {
+    value = cells[@value_cells[Int(column)]].to_int() else fail Problem.bad_number(column)
+    if column.is_count and value < 0 { fail Problem.bad_number(column) }
+    values[Int(column)] = value
+  }
+
+  User { group, values }
+}
+
+fn Layout.group_named(self, name: [u8]) -> Group? {
+  if name == @names.control.bytes { return :control }
+  if name == @names.treatment.bytes { :treatment } else { none }
+}
+
+// Splits a line at the commas that aren't in quotes, and takes the quotes off each cell.
+fn split_cells(line: [u8]) -> List<[u8]> {
+  var cells = List<[u8]>(), start = 0, is_quoted = false
+  for at, byte in line {
+    if byte == '"' { is_quoted = not is_quoted }
+    if byte == ',' and not is_quoted {
+      cells.push(unquoted(line[start..at]))
+      start = at + 1
+    }
+  }
+
+  if is_quoted { fail Problem.unclosed_quote }
+  cells.push(unquoted(line[start..]))
+  cells
+}
+
+fn unquoted(cell: [u8]) -> [u8] { cell.strip_prefix("\"")?.strip_suffix("\"") else cell }

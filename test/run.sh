@@ -1,0 +1,37 @@
+#!/bin/sh
+# Tests the output and exit codes of the built program, $PROGRAM. It runs in an empty folder.
+set -eu
+
+# Runs a command, saves what it prints in the files out and err, and checks its exit code.
+expect_exit() {
+  expected_code=$1
+  shift
+  code=0
+  "$@" > out 2> err || code=$?
+  if [ "$code" != "$expected_code" ]; then
+    echo "$*: expected exit code $expected_code, but got $code: $(cat err)"
+    exit 1
+  fi
+}
+
+expect_text() {
+  grep -qF -- "$2" "$1" || { echo "expected '$2' in $1, but got: $(cat "$1")"; exit 1; }
+}
+
+cat > users.csv <<END
+group,visits_before,purchases_before,spend_cents_before,visits,purchases,spend_cents
+control,1,0,0,2,1,500
+treatment,3,1,250,1,0,0
+END
+expect_exit 0 "$PROGRAM" users.csv
+expect_text out '1 and 1 users'
+
+echo 'other,1,0,0,2,1,500' >> users.csv
+expect_exit 1 "$PROGRAM" users.csv
+expect_text err 'line 4: the group has to be control or treatment'
+
+expect_exit 2 "$PROGRAM" missing
+expect_text err 'no such file or folder'
+
+expect_exit 0 "$PROGRAM" --help
+expect_text out usage

@@ -3,6 +3,7 @@ import cli
 import io
 import system
 import ./input
+import ./report
 import ./rows { GroupNames }
 
 // Judges an experiment from a CSV file with one row for each user.
@@ -23,14 +24,14 @@ fn report_error(exit_code: u8, message: Str) -> u8 {
 fn main() -> u8 {
   options = cli.read<Options>("readout") catch e { return cli.report(e) }
   names = GroupNames { control: options.control, treatment: options.treatment }
-  users = input.add_up(io.reader_or_stdin(options.file?.path()), names) catch e {
+  experiment = input.add_up(io.reader_or_stdin(options.file?.path()), names) catch e {
     return match e {
       input.BadLine(bad) => report_error(1, "line {bad.line}: {bad.problem.message()}")
       io.Error(reason) => report_error(2, "{reason}")
     }
   }
 
-  io.write_stdout("{users[0]} and {users[1]} users\n") catch e {
+  io.write_stdout(report.totals(experiment, names)) catch e {
     return report_error(3, "the output is incomplete: {e}")
   }
 

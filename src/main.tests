@@ -17,7 +17,18 @@ fn refusal(exit_code: u8, message: Str) -> CommandResult {
 
 test "it reads a file or standard input" with scenarios {
   with_tool(() => {
-    expect run_command("three.csv") == CommandResult { stdout: "2 and 1 users\n" }
+    totals = """
+      Totals              control  treatment
+      users                     2          1
+      visits_before             1          3
+      purchases_before          0          1
+      spend_cents_before        0        250
+      visits                    6          1
+      purchases                 3          0
+      spend_cents             699          0
+
+      """
+    expect run_command("three.csv") == CommandResult { stdout: totals }
     expect run_command("", input: three_users) == run_command("three.csv")
     expect run_command("-", input: three_users) == run_command("three.csv")
   })

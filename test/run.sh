@@ -24,7 +24,7 @@ control,1,0,0,2,1,500
 treatment,3,1,250,1,0,0
 END
 expect_exit 0 "$PROGRAM" users.csv
-expect_text out '1 and 1 users'
+expect_text out 'spend_cents             500          0'
 
 echo 'other,1,0,0,2,1,500' >> users.csv
 expect_exit 1 "$PROGRAM" users.csv

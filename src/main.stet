@@ -2,6 +2,7 @@
 import cli
 import io
 import system
+import ./assignment { Split }
 import ./input
 import ./report
 import ./rows { GroupNames }
@@ -11,10 +12,14 @@ data Options {
   file: cli.FileOrDash?,          // the rows, or standard input if there's no file
   control: Text = "control",      // what the file calls the group that saw the old version
   treatment: Text = "treatment",  // what it calls the group that saw the new one
+  split: Split = Split {},        // the planned ratio of control users to treatment users
 } where control != treatment, "--control and --treatment have to differ"
 
 Options is cli.Cli {
-  file as "FILE", control as "--control NAME", treatment as "--treatment NAME"
+  file as "FILE",
+  control as "--control NAME",
+  treatment as "--treatment NAME",
+  split as "--split C:T"
 }
 
 fn report_error(exit_code: u8, message: Str) -> u8 {
@@ -31,7 +36,11 @@ fn main() -> u8 {
     }
   }
 
-  io.write_stdout(report.totals(experiment, names)) catch e {
+  sections = [
+    report.totals(experiment, names),
+    report.assignment_check(experiment.sizes(), options.split),
+  ]
+  io.write_stdout(sections.join("\n")) catch e {
     return report_error(3, "the output is incomplete: {e}")
   }
 

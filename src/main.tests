@@ -17,7 +17,7 @@ fn refusal(exit_code: u8, message: Str) -> CommandResult {
 
 test "it reads a file or standard input" with scenarios {
   with_tool(() => {
-    totals = """
+    readout = """
       Totals              control  treatment
       users                     2          1
       visits_before             1          3
@@ -27,8 +27,10 @@ test "it reads a file or standard input" with scenarios {
       purchases                 3          0
       spend_cents             699          0
 
+      Assignment check: passed (planned split 50:50, p = 0.5637)
+
       """
-    expect run_command("three.csv") == CommandResult { stdout: totals }
+    expect run_command("three.csv") == CommandResult { stdout: readout }
     expect run_command("", input: three_users) == run_command("three.csv")
     expect run_command("-", input: three_users) == run_command("three.csv")
   })
@@ -50,5 +52,6 @@ test "input that can't be read gives no readout" with scenarios {
 test "wrong options are refused" with scenarios {
   with_tool(() => {
     expect run_command("three.csv --treatment control").exit_code == 2
+    expect run_command("three.csv --split 50").exit_code == 2
   })
 }

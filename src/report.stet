@@ -1,5 +1,6 @@
 // Writes the readout.
 import unicode
+import ./assignment { GroupSizes, Split }
 import ./rows { Column, GroupNames }
 import ./sums { Experiment }
 
@@ -28,4 +29,11 @@ pub fn totals(experiment: Experiment, names: GroupNames) -> Text {
   }
 
   unicode.format_table(lines, [:left, :right, :right])
+}
+
+pub fn assignment_check(sizes: GroupSizes, split: Split) -> Text {
+  outcome = if assignment.is_fair(sizes, split) { "passed" } else { "FAILED" }
+  p = assignment.p_value(sizes, split)
+  p_text = if p < 0.0001 { "p < 0.0001" } else { "p = {p.to_fixed(4)}" }
+  "Assignment check: {outcome} (planned split {split}, {p_text})\n"
 }

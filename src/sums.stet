@@ -1,5 +1,6 @@
 // All that's kept of the users: exact sums, squares and cross products for each group.
 import big { Integer }
+import ./assignment { GroupSizes }
 import ./rows { Column, User, column_count }
 
 // The number of ways to multiply two columns, which may be the same one.
@@ -47,4 +48,8 @@ pub fn Experiment.add(edit self, user: User) {
     :control => @control.add(user.values)
     :treatment => @treatment.add(user.values)
   }
+}
+
+pub fn Experiment.sizes(self) -> GroupSizes {
+  GroupSizes { control: @control.users, treatment: @treatment.users }
 }

@@ -1,0 +1,145 @@
+// Estimates each measure's change, adjusted for earlier behavior.
+import ./measures { Lift, Measure, Percent }
+import ./moments { Mix, Moments, Regression }
+import ./rows { Column }
+import ./student
+import ./sums { Experiment }
+
+pub type Confidence = Percent where 50 <= it < 100
+
+// The levels are adjusted, and the change's interval is `treatment - control` ± `half_width`.
+// - `lift`: none unless the control group's level is clearly above 0.
+// - `variance_cut`: the part of the change's variance that the adjustment removed, if it had any.
+pub data Estimate { control: F64, treatment: F64, half_width: F64, lift: Lift?, variance_cut: F64? }
+
+const earlier_behavior: List<Column> = [:spend_cents_before, :visits_before, :purchases_before]
+
+// Returns none if there's too little data.
+pub fn estimate(experiment: Experiment, measure: Measure, confidence: Confidence) -> Estimate? {
+  control = try Moments.of(experiment.control)
+  treatment = try Moments.of(experiment.treatment)
+  adjusted = try compare(Regression.on(earlier_behavior, control, treatment), measure)
+  unadjusted = try compare(Regression.on([], control, treatment), measure)
+
+  t = student.critical_value(1.0 - F64(confidence) / 100.0, adjusted.degrees_of_freedom)
+  (variance, raw_variance) = (adjusted.variance_of_gap(1.0), unadjusted.variance_of_gap(1.0))
+  Estimate {
+    control: adjusted.control,
+    treatment: adjusted.treatment,
+    half_width: t * variance.sqrt(),
+    lift: adjusted.lift(t),
+    variance_cut: if raw_variance > 0.0 { 1.0 - variance / raw_variance } else { none },
+  }
+}
+
+// A measure in one group.
+// - `influence`: how a small change in the group's means moves the level, to first order.
+// - `variance_factor`: turns a scatter in this group into the variance of a mean.
+type Level { value: F64, influence: Mix, degrees_of_freedom: F64, variance_factor: F64 }
+
+fn level_in(group: Moments, regression: Regression, measure: Measure) -> Level? {
+  numerator = Mix.of(measure.numerator)
+  var value = regression.adjusted_mean(group, numerator), influence = numerator
+  var effective_users = group.users
+  if measure.denominator is some(column) {
+    denominator = Mix.of(column)
+    divisor = regression.adjusted_mean(group, denominator)
+    if group.mean(denominator) <= 0.0 or divisor <= 0.0 { return none }
+
+    value /= divisor
+    influence = Mix.zero().plus(1.0 / divisor, numerator).plus(-value / divisor, denominator)
+    effective_users = effective_size(group, denominator)
+  }
+
+  degrees_of_freedom = effective_users - 1.0 - F64(regression.slope_count())
+  if degrees_of_freedom < 1.0 { return none }
+
+  variance_factor = effective_users / degrees_of_freedom / (group.users * group.users)
+  Level { value, influence, degrees_of_freedom, variance_factor }
+}
+
+// Kish's effective sample size. Spend per purchase rests on the buyers alone, and with one buyer
+// among a million users it would otherwise seem to be known exactly.
+fn effective_size(group: Moments, weight: Mix) -> F64 {
+  total = group.mean(weight) * group.users
+  total * total / (group.scatter(weight, weight) + total * group.mean(weight))
+}
+
+// The two groups' levels, and their errors.
+type Comparison {
+  control: F64,
+  treatment: F64,
+  control_variance: F64,
+  treatment_variance: F64,
+  covariance: F64,
+  degrees_of_freedom: F64,
+}
+
+// The delta method. A level moves with the part of its own group's means that earlier behavior
+// doesn't predict, and with both groups' earlier behavior, to whose mean it's adjusted.
+fn compare(regression: Regression, measure: Measure) -> Comparison? {
+  control = try level_in(regression.control, regression, measure)
+  treatment = try level_in(regression.treatment, regression, measure)
+  control_fit = regression.predicted(control.influence)
+  treatment_fit = regression.predicted(treatment.influence)
+
+  var comparison = Comparison {
+    control: control.value,
+    treatment: treatment.value,
+    control_variance: 0.0,
+    treatment_variance: 0.0,
+    covariance: 0.0,
+    degrees_of_freedom: min(control.degrees_of_freedom, treatment.degrees_of_freedom),
+  }
+
+  control_share = regression.share(regression.control)
+  comparison.add_error_from(
+    regression.control,
+    control.variance_factor * regression.slope_penalty(),
+    on_control: control.influence.plus(control_share - 1.0, control_fit),
+    on_treatment: Mix.zero().plus(control_share, treatment_fit),
+  )
+
+  treatment_share = regression.share(regression.treatment)
+  comparison.add_error_from(
+    regression.treatment,
+    treatment.variance_factor * regression.slope_penalty(),
+    on_control: Mix.zero().plus(treatment_share, control_fit),
+    on_treatment: treatment.influence.plus(treatment_share - 1.0, treatment_fit),
+  )
+
+  comparison
+}
+
+fn Comparison.add_error_from(
+  edit self,
+  group: Moments,
+  factor: F64,
+  on_control: Mix,
+  on_treatment: Mix,
+) {
+  @control_variance += factor * group.scatter(on_control, on_control)
+  @treatment_variance += factor * group.scatter(on_treatment, on_treatment)
+  @covariance += factor * group.scatter(on_control, on_treatment)
+}
+
+// The variance of treatment - ratio * control. Rounding can take a true 0 just below 0.
+fn Comparison.variance_of_gap(self, ratio: F64) -> F64 {
+  max(0.0, @treatment_variance - 2.0 * ratio * @covariance + ratio * ratio * @control_variance)
+}
+
+// Fieller's interval: the ratios for which treatment - ratio * control is within t standard errors
+// of 0. Its ends are rounded outward, so the decision goes by the very numbers that are printed,
+// and a float's last digits can't make a winner.
+fn Comparison.lift(self, t: F64) -> Lift? {
+  steadiness = @control * @control - t * t * @control_variance
+  if @control <= 0.0 or steadiness <= 0.0 { return none }
+
+  ratio = @treatment / @control
+  skew = t * t * (ratio * @control_variance - @covariance)
+  reach = (skew * skew + steadiness * t * t * @variance_of_gap(ratio)).sqrt()
+  Lift {
+    low: try Percent.from_float(100.0 * (ratio - 1.0 + (skew - reach) / steadiness), :floor),
+    high: try Percent.from_float(100.0 * (ratio - 1.0 + (skew + reach) / steadiness), :ceiling),
+  }
+}

@@ -1,0 +1,107 @@
+import random
+import ./rows { Group, User }
+
+fn Experiment.add_users(edit self, group: Group, count: Size, values: [Int; 6]) {
+  for _ in 0..count { @add(User { group, values }) }
+}
+
+// Users who made one visit and one purchase each, and have no past.
+fn spenders(control: [Int], treatment: [Int]) -> Experiment {
+  var experiment = Experiment {}
+  for cents in control { experiment.add_users(:control, 1, [0, 0, 0, cents, 1, 1]) }
+  for cents in treatment { experiment.add_users(:treatment, 1, [0, 0, 0, cents, 1, 1]) }
+  experiment
+}
+
+fn estimated(experiment: Experiment, measure: Measure) -> Estimate {
+  estimate(experiment, measure, 95) else panic("the test gives enough data")
+}
+
+test "with no earlier behavior it's a t interval, worked by hand" {
+  // The variances of the means are 250 / 5 and 1000 / 5, and t is 2.776445 at 4 degrees of freedom.
+  experiment = spenders([80, 90, 100, 110, 120], [110, 130, 150, 170, 190])
+  found = estimated(experiment, each(:spend_per_user, :spend_per_visit, :spend_per_purchase))
+  expect found.control == 100.0 and found.treatment == 150.0
+  expect found.half_width.is_near(43.89945, 1e-4)
+  expect found.variance_cut == 0.0
+
+  // (150 - 100 r)² = t² (200 + 50 r²) has the roots 1.05598 and 2.06428.
+  expect found.lift == Lift { low: 5.59, high: 106.43 }
+}
+
+test "too little data gives no estimate" {
+  expect estimate(spenders([], [1, 2, 3]), each(Measure.all), 95) is none
+  expect estimate(spenders([1, 2, 3], [5]), each(Measure.all), 95) is none
+}
+
+test "one buyer in each group says nothing about the size of an order" {
+  var experiment = spenders([1000], [5000])
+  for group in Group.all { experiment.add_users(group, 200, [0, 0, 0, 0, 1, 0]) }
+  expect estimate(experiment, :spend_per_purchase, 95) is none
+}
+
+test "there's no percentage of a level that may be 0, or is below it" {
+  expect estimated(spenders([0, 0, 0, 0, 900], [0, 0, 0, 0, 0]), :spend_per_user).lift is none
+  expect estimated(spenders([0, 0, 0], [5, 6, 7]), :spend_per_user).lift is none
+  expect estimated(spenders([-50, -51, -52], [-90, -91, -92]), :spend_per_user).lift is none
+}
+
+test "rounding makes no winner of users who did just what they did before" (seed: u16) {
+  var rng = random.new(seed), experiment = Experiment {}
+  for i in 0..40 {
+    (cents, visits, purchases) = (rng.between(500, 999), rng.between(5, 9), rng.between(1, 3))
+    experiment.add_users(Group.all[i % 2], 1, [cents, visits, purchases, cents, visits, purchases])
+  }
+
+  for measure in Measure.all {
+    lift = estimated(experiment, measure).lift else panic("the levels are far from 0")
+    expect -0.01 <= lift.low <= 0 <= lift.high <= 0.01
+  }
+}
+
+// One period's spending, visits and purchases. Users with a stronger habit do more of each.
+fn shop(edit rng: random.Rng, habit: Int, chance_of_buying: F64) -> (Int, Int, Int) {
+  visits = rng.between(habit, 3 * habit)
+  var cents = 0, purchases = 0
+  for _ in 0..visits {
+    if rng.chance(chance_of_buying) {
+      purchases += 1
+      cents += rng.between(500, 1500) * habit
+    }
+  }
+
+  (cents, visits, purchases)
+}
+
+// The treatment raises the chance that a visit ends in a purchase by a quarter.
+fn simulated(edit rng: random.Rng) -> Experiment {
+  var experiment = Experiment {}
+  for _ in 0..200 {
+    is_treated = rng.chance(0.4)
+    habit = rng.between(1, 5)
+    before = shop(edit rng, habit, 0.4)
+    during = shop(edit rng, habit, if is_treated { 0.5 } else { 0.4 })
+    values = [before.0, before.1, before.2, during.0, during.1, during.2]
+    experiment.add(User { group: if is_treated { :treatment } else { :control }, values })
+  }
+
+  experiment
+}
+
+test "a 90% interval holds the true lift about 90% of the time" {
+  set_time_limit(120s)
+  var rng = random.new(1), hits = [0; 6], spend_cut = 0.0
+  for _ in 0..400 {
+    experiment = simulated(edit rng)
+    for measure in Measure.all {
+      truth: Percent = if measure is :visits_per_user | :spend_per_purchase { 0 } else { 25 }
+      found = estimate(experiment, measure, 90) else panic("there are 200 users")
+      if found.lift is some(lift) and lift.low <= truth <= lift.high { hits[Int(measure)] += 1 }
+      if measure is :spend_per_user { spend_cut += (found.variance_cut else 0.0) / 400.0 }
+    }
+  }
+
+  // 360 are expected, and these limits are three standard deviations from that.
+  for count in hits { expect 342 <= count <= 378 }
+  expect spend_cut > 0.4
+}

@@ -1,5 +1,6 @@
 // Estimates each measure's change, adjusted for earlier behavior.
-import ./measures { Lift, Measure, Percent }
+import ./assignment { GroupSizes }
+import ./measures { Lift, Measure, Percent, measure_count }
 import ./moments { Mix, Moments, Regression }
 import ./rows { Column }
 import ./student
@@ -12,10 +13,24 @@ pub type Confidence = Percent where 50 <= it < 100
 // - `variance_cut`: the part of the change's variance that the adjustment removed, if it had any.
 pub data Estimate { control: F64, treatment: F64, half_width: F64, lift: Lift?, variance_cut: F64? }
 
+// All that the decision goes by. `estimates` is in the order of `Measure`.
+pub data Findings { sizes: GroupSizes, estimates: [Estimate?; measure_count] }
+
+pub fn Findings.of(experiment: Experiment, confidence: Confidence) -> Findings {
+  var estimates: [Estimate?; measure_count] = [none; measure_count]
+  for measure in Measure.all {
+    estimates[Int(measure)] = estimate(experiment, measure, confidence)
+  }
+
+  Findings { sizes: experiment.sizes(), estimates }
+}
+
+pub fn Findings.lift(self, measure: Measure) -> Lift? { @estimates[Int(measure)]?.lift }
+
 const earlier_behavior: List<Column> = [:spend_cents_before, :visits_before, :purchases_before]
 
 // Returns none if there's too little data.
-pub fn estimate(experiment: Experiment, measure: Measure, confidence: Confidence) -> Estimate? {
+fn estimate(experiment: Experiment, measure: Measure, confidence: Confidence) -> Estimate? {
   control = try Moments.of(experiment.control)
   treatment = try Moments.of(experiment.treatment)
   adjusted = try compare(Regression.on(earlier_behavior, control, treatment), measure)

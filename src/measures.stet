@@ -11,6 +11,8 @@ pub table Measure     | label: Str            | numerator: Column | denominator:
   spend_per_purchase  | "spend-per-purchase"  | :spend_cents      | :purchases
 }
 
+pub const measure_count = Measure.all.size
+
 pub type Percent = Decimal(2)
 
 // The interval for a measure's change, as a percentage of the control group's level.

@@ -1,0 +1,97 @@
+// Turns the findings and the team's criteria into a recommendation.
+import ./assignment { Split }
+import ./estimates { Findings }
+import ./measures { Lift, Measure, Percent }
+
+pub type Margin = Percent where it >= 0
+
+// A measure that mustn't fall by more than `margin` percent.
+pub data Protection { measure: Measure, margin: Margin }
+
+// - `min_lift`: what the goal's lift has to be shown to exceed.
+// - `min_users`: how many users each group needs before the goal is judged.
+pub data Criteria {
+  goal: Measure,
+  min_lift: Percent,
+  protections: List<Protection>,
+  split: Split,
+  min_users: Size,
+}
+
+pub type Recommendation = launch | stop | wait
+
+pub table Verdict    | recommendation: Recommendation {
+  unfair_assignment  | :wait
+  protection_broken  | :stop
+  too_few_users      | :wait
+  goal_missed        | :stop
+  goal_unclear       | :wait
+  protection_unclear | :wait
+  criteria_met       | :launch
+}
+
+// What an interval shows about one criterion.
+pub type Status = met | failed | unclear
+
+pub fn Criteria.goal_status(self, findings: Findings) -> Status {
+  lift = findings.lift(@goal) else return :unclear
+  if lift.low > @min_lift { :met } else if lift.high <= @min_lift { :failed } else { :unclear }
+}
+
+pub fn Protection.status(self, findings: Findings) -> Status {
+  lift = findings.lift(@measure) else return :unclear
+  if lift.low >= -@margin { :met } else if lift.high < -@margin { :failed } else { :unclear }
+}
+
+spec fn is_shown_worse(protection: Protection, findings: Findings) -> Bool {
+  findings.lift(protection.measure) is some(lift) and lift.high < -protection.margin
+}
+
+spec fn is_shown_safe(protection: Protection, findings: Findings) -> Bool {
+  findings.lift(protection.measure) is some(lift) and lift.low >= -protection.margin
+}
+
+pub fn decide(findings: Findings, criteria: Criteria) -> Verdict {
+  spec is_fair = assignment.passes_chi_squared(findings.sizes, criteria.split)
+  spec is_harmful = criteria.protections.any(protection => is_shown_worse(protection, findings))
+  spec has_enough_users =
+    findings.sizes.control >= criteria.min_users and findings.sizes.treatment >= criteria.min_users
+
+  // No winner is declared, on either side, when the group sizes fail the assignment check.
+  claim if not is_fair { result.recommendation == :wait }
+  claim (result == :unfair_assignment) == not is_fair
+
+  // A launch is never recommended while a protected measure is shown to be worse than its margin.
+  claim if is_harmful { result.recommendation != :launch }
+
+  // It says to launch, or to stop, exactly when the criteria call for it.
+  claim (result.recommendation == :launch)
+    == (is_fair
+      and has_enough_users
+      and (findings.lift(criteria.goal) is some(lift) and lift.low > criteria.min_lift)
+      and criteria.protections.all(protection => is_shown_safe(protection, findings)))
+  claim (result.recommendation == :stop)
+    == (is_fair
+      and (is_harmful
+        or (has_enough_users
+          and (findings.lift(criteria.goal) is some(lift) and lift.high <= criteria.min_lift))))
+
+  if not assignment.is_fair(findings.sizes, criteria.split) { return :unfair_assignment }
+
+  // Harm is reason to stop however early it shows.
+  if criteria.protections.any(protection => protection.status(findings) == :failed) {
+    return :protection_broken
+  }
+
+  if min(findings.sizes.control, findings.sizes.treatment) < criteria.min_users {
+    return :too_few_users
+  }
+
+  match criteria.goal_status(findings) {
+    :failed => :goal_missed
+    :unclear => :goal_unclear
+    :met if criteria.protections.all(protection => protection.status(findings) == :met) =>
+      :criteria_met
+    :met => :protection_unclear
+  }
+}

@@ -1,0 +1,50 @@
+import ./assignment { GroupSizes }
+import ./estimates { Estimate }
+
+const criteria = Criteria {
+  goal: :spend_per_user,
+  min_lift: 1,
+  protections: [Protection { measure: :visits_per_user, margin: 2 }],
+  split: Split {},
+  min_users: 1000,
+}
+
+fn lift(low: Percent, high: Percent) -> Lift { Lift { low, high } }
+
+fn with_lift(interval: Lift?) -> Estimate {
+  Estimate { control: 1.0, treatment: 1.0, half_width: 0.1, lift: interval, variance_cut: none }
+}
+
+fn verdict(spend: Lift?, visits: Lift?, control: Size = 1000, treatment: Size = 1000) -> Verdict {
+  var estimates: [Estimate?; 6] = [none; 6]
+  estimates[Int(Measure.spend_per_user)] = with_lift(spend)
+  estimates[Int(Measure.visits_per_user)] = with_lift(visits)
+  decide(Findings { sizes: GroupSizes { control, treatment }, estimates }, criteria)
+}
+
+test "the goal has to clear the smallest lift" {
+  safe = lift(-1, 1)
+  expect verdict(lift(1.01, 9), safe) == :criteria_met
+  expect verdict(lift(1, 9), safe) == :goal_unclear
+  expect verdict(lift(-3, 1.01), safe) == :goal_unclear
+  expect verdict(lift(0.5, 1), safe) == :goal_missed
+  expect verdict(none, safe) == :goal_unclear
+}
+
+test "a protected measure has to be within its margin" {
+  win = lift(5, 9)
+  expect verdict(win, lift(-2, -1)) == :criteria_met
+  expect verdict(win, lift(-2.01, 3)) == :protection_unclear
+  expect verdict(win, lift(-5, -2)) == :protection_unclear
+  expect verdict(win, lift(-5, -2.01)) == :protection_broken
+  expect verdict(win, none) == :protection_unclear
+}
+
+test "before there are enough users, only harm ends the test" {
+  expect verdict(each(lift(5, 9), lift(-9, -5)), lift(0, 1), treatment: 999) == :too_few_users
+  expect verdict(lift(5, 9), lift(-9, -5), treatment: 999) == :protection_broken
+}
+
+test "lopsided groups have no winner" (spend: Lift?, visits: Lift?) {
+  expect verdict(spend, visits, control: 1200) == :unfair_assignment
+}

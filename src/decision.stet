@@ -8,6 +8,22 @@ pub type Margin = Percent where it >= 0
 // A measure that mustn't fall by more than `margin` percent.
 pub data Protection { measure: Measure, margin: Margin }
 
+pub Protection is Shown {
+  fn text(self) -> Text { "{@measure.label}={@margin}" }
+}
+
+pub Protection is FromText {
+  misfit = "must be a measure and a margin in percent, such as visits-per-user=2.5"
+
+  fn read(text: Str) -> Protection? {
+    (label, some(margin)) = text.cut('=') else return none
+    Protection {
+      measure: try Measure.all.first_where(measure => measure.label == label),
+      margin: try Margin.of(try Percent.read(margin)),
+    }
+  }
+}
+
 // - `min_lift`: what the goal's lift has to be shown to exceed.
 // - `min_users`: how many users each group needs before the goal is judged.
 pub data Criteria {

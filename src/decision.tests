@@ -48,3 +48,7 @@ test "before there are enough users, only harm ends the test" {
 test "lopsided groups have no winner" (spend: Lift?, visits: Lift?) {
   expect verdict(spend, visits, control: 1200) == :unfair_assignment
 }
+
+test "a protection reads back" (protection: Protection) {
+  expect Protection.read("{protection}") == protection
+}

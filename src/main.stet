@@ -3,23 +3,46 @@ import cli
 import io
 import system
 import ./assignment { Split }
+import ./decision { Criteria, Protection }
+import ./estimates { Confidence }
 import ./input
+import ./measures { Measure, Percent }
 import ./report
 import ./rows { GroupNames }
 
-// Judges an experiment from a CSV file with one row for each user.
+// Judges an experiment from a CSV file with a row for each user, and these columns: group,
+// visits_before, purchases_before, spend_cents_before, visits, purchases and spend_cents.
 data Options {
-  file: cli.FileOrDash?,          // the rows, or standard input if there's no file
-  control: Text = "control",      // what the file calls the group that saw the old version
-  treatment: Text = "treatment",  // what it calls the group that saw the new one
-  split: Split = Split {},        // the planned ratio of control users to treatment users
+  file: cli.FileOrDash?,            // the rows, or standard input if there's no file
+  goal: Measure = :spend_per_user,  // the measure that should improve
+  min_lift: Percent = 0,            // the lift in the goal that a launch has to exceed
+  protect: List<Protection>,        // a measure, and the most that it may fall
+  min_users: Size = 1000,           // the users that each group needs before the goal is judged
+  confidence: Confidence = 95,      // the intervals' confidence level
+  split: Split = Split {},          // the planned ratio of control users to treatment users
+  control: Text = "control",        // what the file calls the group that saw the old version
+  treatment: Text = "treatment",    // what it calls the group that saw the new one
 } where control != treatment, "--control and --treatment have to differ"
 
 Options is cli.Cli {
-  file as "FILE",
-  control as "--control NAME",
-  treatment as "--treatment NAME",
+  file as "FILE"
+  goal as "--goal MEASURE"
+  min_lift as "--min-lift PERCENT"
+  protect as "--protect MEASURE=PERCENT"
+  confidence as "--confidence PERCENT"
   split as "--split C:T"
+  control as "--control NAME"
+  treatment as "--treatment NAME"
+}
+
+fn Options.criteria(self) -> Criteria {
+  Criteria {
+    goal: @goal,
+    min_lift: @min_lift,
+    protections: @protect,
+    split: @split,
+    min_users: @min_users,
+  }
 }
 
 fn report_error(exit_code: u8, message: Str) -> u8 {
@@ -27,7 +50,7 @@ fn report_error(exit_code: u8, message: Str) -> u8 {
 }
 
 fn main() -> u8 {
-  options = cli.read<Options>("readout") catch e { return cli.report(e) }
+  options = cli.read<Options>("readout", reject_repeats: true) catch e { return cli.report(e) }
   names = GroupNames { control: options.control, treatment: options.treatment }
   experiment = input.add_up(io.reader_or_stdin(options.file?.path()), names) catch e {
     return match e {
@@ -36,11 +59,9 @@ fn main() -> u8 {
     }
   }
 
-  sections = [
-    report.totals(experiment, names),
-    report.assignment_check(experiment.sizes(), options.split),
-  ]
-  io.write_stdout(sections.join("\n")) catch e {
+  io.write_stdout(
+    report.readout(experiment, names, options.criteria(), options.confidence)
+  ) catch e {
     return report_error(3, "the output is incomplete: {e}")
   }
 

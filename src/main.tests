@@ -29,6 +29,20 @@ test "it reads a file or standard input" with scenarios {
 
       Assignment check: passed (planned split 50:50, p = 0.5637)
 
+      Adjusted for earlier behavior, with 95% intervals. Spending is in cents.
+      Measure              control  treatment           change  lift  variance cut
+      spend-per-user             -          -  too little data
+      purchases-per-user         -          -  too little data
+      visits-per-user            -          -  too little data
+      spend-per-visit            -          -  too little data
+      purchases-per-visit        -          -  too little data
+      spend-per-purchase         -          -  too little data
+
+      Goal  spend-per-user lift is above 0%  unclear
+
+      Recommendation: wait
+      The goal is judged once each group has 1,000 users (--min-users).
+
       """
     expect run_command("three.csv") == CommandResult { stdout: readout }
     expect run_command("", input: three_users) == run_command("three.csv")
@@ -50,8 +64,64 @@ test "input that can't be read gives no readout" with scenarios {
 }
 
 test "wrong options are refused" with scenarios {
+  options = each(
+    "--treatment control",
+    "--split 50",
+    "--goal profit",
+    "--goal visits-per-user --goal spend-per-user",
+    "--protect visits-per-user",
+    "--protect visits-per-user=-1",
+    "--confidence 100",
+    "--min-lift 0.001",
+  )
   with_tool(() => {
-    expect run_command("three.csv --treatment control").exit_code == 2
-    expect run_command("three.csv --split 50").exit_code == 2
+    result = run_command("three.csv {options}")
+    expect result.exit_code == 2 and result.stdout == ""
+  })
+}
+
+// Two groups of 120 with the same past. The treatment group spends about 10% more, and visits about
+// 18% less.
+fn trade_off() -> Text {
+  var text = Text(header)
+  for i in 0..120 {
+    (visits, cents) = (4 + i % 3, 800 + 100 * (i % 5))
+    text.add("control,{visits},1,{cents},{visits + i % 2},1,{cents + 10 * (i % 7)}\n")
+    text.add("treatment,{visits},1,{cents},{visits - i % 2},1,{cents + 100 + 10 * (i % 7)}\n")
+  }
+
+  text
+}
+
+fn judged(options: Str) -> Text {
+  result = run_command(options, input: trade_off())
+  expect result.exit_code == 0 and result.stderr == ""
+  result.stdout
+}
+
+test "the team's criteria decide the recommendation" with scenarios {
+  (options, recommendation, reason) = each(
+    ("", "launch", "Every criterion is met."),
+    ("--protect visits-per-user=25", "launch", "Every criterion is met."),
+    ("--protect visits-per-user=18", "wait", "The goal is met, but a protected measure may"),
+    ("--protect spend-per-visit=0 --protect visits-per-user=5", "stop", "A protected measure is"),
+    ("--min-lift 9", "launch", "Every criterion is met."),
+    ("--min-lift 9 --confidence 99.99", "wait", "It isn't yet clear"),
+    ("--min-lift 12.5", "stop", "The goal's lift is shown to be no more than 12.5%."),
+    ("--goal visits-per-user", "stop", "The goal's lift is shown to be no more than 0%."),
+    ("--control treatment --treatment control", "stop", "The goal's lift is shown"),
+  )
+  with_tool(() => {
+    expect judged("--min-users 120 {options}")
+      .contains("Recommendation: {recommendation}\n{reason}")
+  })
+}
+
+test "a failed assignment check names no winner" with scenarios {
+  with_tool(() => {
+    readout = judged("--min-users 120 --split 70:30")
+    expect readout.contains("Assignment check: FAILED (planned split 70:30, p < 0.0001)")
+    expect readout.contains("Recommendation: wait\nThere's no winner.")
+    expect not readout.contains("Goal")
   })
 }

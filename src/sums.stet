@@ -34,6 +34,27 @@ pub fn Sums.add(edit self, values: [Int; column_count]) {
   }
 }
 
+// The sums of users whose numbers are small, which are quicker to add to than big integers are.
+pub data Subtotal {
+  users: Size = 0,
+  totals: [i128; column_count] = [0; column_count],
+  products: [i128; pair_count] = [0; pair_count],
+}
+
+pub fn Subtotal.merge(edit self, other: Subtotal) {
+  @users += other.users
+  for i, total in other.totals { @totals[i] += total }
+  for i, product in other.products { @products[i] += product }
+}
+
+pub fn Sums.add_subtotal(edit self, subtotal: Subtotal) {
+  @users += subtotal.users
+  for i, total in subtotal.totals { @totals[i] = @totals[i].add(Integer.from_i128(total)) }
+  for i, product in subtotal.products {
+    @products[i] = @products[i].add(Integer.from_i128(product))
+  }
+}
+
 pub fn Sums.total(self, column: Column) -> Integer { @totals[Int(column)] }
 
 // The sum, over the users, of one column times another.

@@ -16,6 +16,8 @@ pub data Block {
   masks: [[i32; block_rows]; 2] = [[0; block_rows]; 2],
 }
 
+pub fn Block.is_empty_at(self, row: Int) -> Bool { (@masks[0][row] | @masks[1][row]) == 0 }
+
 pub type Accumulator {
   pub block: Block,
   control: Subtotal,

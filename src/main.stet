@@ -7,6 +7,7 @@ import ./decision { Criteria, Protection }
 import ./estimates { Confidence }
 import ./input
 import ./measures { Measure, Percent }
+import ./pieces { BadLine }
 import ./report
 import ./rows { GroupNames }
 
@@ -54,7 +55,7 @@ fn main() -> u8 {
   names = GroupNames { control: options.control, treatment: options.treatment }
   experiment = input.add_up(io.reader_or_stdin(options.file?.path()), names) catch e {
     return match e {
-      input.BadLine(bad) => report_error(1, "line {bad.line}: {bad.problem.message()}")
+      BadLine(bad) => report_error(1, "line {bad.line}: {bad.problem.message()}")
       io.Error(reason) => report_error(2, "{reason}")
     }
   }

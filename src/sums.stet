@@ -34,6 +34,12 @@ pub fn Sums.add(edit self, values: [Int; column_count]) {
   }
 }
 
+fn Sums.merge(edit self, other: Sums) {
+  @users += other.users
+  for i, total in other.totals { @totals[i] = @totals[i].add(total) }
+  for i, product in other.products { @products[i] = @products[i].add(product) }
+}
+
 // The sums of users whose numbers are small, which are quicker to add to than big integers are.
 pub data Subtotal {
   users: Size = 0,
@@ -69,6 +75,11 @@ pub fn Experiment.add(edit self, user: User) {
     :control => @control.add(user.values)
     :treatment => @treatment.add(user.values)
   }
+}
+
+pub fn Experiment.merge(edit self, other: Experiment) {
+  @control.merge(other.control)
+  @treatment.merge(other.treatment)
 }
 
 pub fn Experiment.sizes(self) -> GroupSizes {

@@ -30,6 +30,12 @@ echo 'other,1,0,0,2,1,500' >> users.csv
 expect_exit 1 "$PROGRAM" users.csv
 expect_text err 'line 4: the group has to be control or treatment'
 
+# A bad line is found by its number, however many pieces come before it.
+{ head -n 1 users.csv; yes 'control,1,0,0,2,1,500' | head -n 300000; echo 'control,1'; } > long.csv
+expect_exit 1 "$PROGRAM" long.csv
+expect_text err 'line 300002: expected 7 cells, but found 2'
+[ ! -s out ]
+
 expect_exit 2 "$PROGRAM" missing
 expect_text err 'no such file or folder'
 

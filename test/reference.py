@@ -1,0 +1,117 @@
+#!/usr/bin/env python3
+"""Compares the built program with a plain Python version, on a small input and a large one."""
+import csv
+import os
+import re
+import subprocess
+import sys
+
+EARLIER = ["spend_cents_before", "visits_before", "purchases_before"]
+COLUMNS = EARLIER + ["spend_cents", "visits", "purchases"]
+GROUPS = ["control", "treatment"]
+MEASURES = {
+    "spend-per-user": ("spend_cents", "user"),
+    "purchases-per-user": ("purchases", "user"),
+    "visits-per-user": ("visits", "user"),
+    "spend-per-visit": ("spend_cents", "visits"),
+    "purchases-per-visit": ("purchases", "visits"),
+    "spend-per-purchase": ("spend_cents", "purchases"),
+}
+PAIRS = [(a, b) for a in ["user"] + EARLIER for b in ["user"] + COLUMNS]
+
+
+def generate(count):
+    script = os.path.join(os.path.dirname(os.path.abspath(__file__)), "generate.py")
+    return subprocess.check_output([sys.executable, script, str(count)])
+
+
+def parse(text):
+    rows = csv.DictReader(text.decode().splitlines())
+    return [{"group": row["group"], "user": 1} | {c: int(row[c]) for c in COLUMNS} for row in rows]
+
+
+def run(pieces):
+    """Returns the cells of each line of the readout, by the first of them."""
+    program = subprocess.Popen([os.environ["PROGRAM"]], stdin=subprocess.PIPE, stdout=subprocess.PIPE)
+    for piece in pieces:
+        program.stdin.write(piece)
+    lines = program.communicate()[0].decode().splitlines()
+    assert program.returncode == 0
+    return {cells[0]: cells[1:] for cells in (re.split("  +", line) for line in lines)}
+
+
+def check_totals(readout, users, copies):
+    for label, column in [("users", "user")] + [(c, c) for c in COLUMNS]:
+        totals = [copies * sum(u[column] for u in users if u["group"] == g) for g in GROUPS]
+        assert readout[label] == [f"{total:,}" for total in totals], (label, readout[label], totals)
+
+
+def solve(rows):
+    for i in range(len(rows)):
+        rows[i] = [x / rows[i][i] for x in rows[i]]
+        for j in range(len(rows)):
+            if j != i:
+                rows[j] = [x - rows[j][i] * y for x, y in zip(rows[j], rows[i])]
+    return [row[-1] for row in rows]
+
+
+def levels(sums):
+    """Each measure's two levels, adjusted by an analysis of covariance."""
+    def scatter(a, b):
+        return sum(s[a, b] - s["user", a] * s["user", b] / s["user", "user"] for s in sums)
+
+    def mean(column, groups):
+        return sum(s["user", column] for s in groups) / sum(s["user", "user"] for s in groups)
+
+    adjusted = {}
+    for y in ["user", "spend_cents", "visits", "purchases"]:
+        slopes = solve([[scatter(a, b) for b in EARLIER + [y]] for a in EARLIER])
+        adjusted[y] = [
+            mean(y, [s]) - sum(k * (mean(x, [s]) - mean(x, sums)) for k, x in zip(slopes, EARLIER))
+            for s in sums
+        ]
+    return {m: [adjusted[y][g] / adjusted[d][g] for g in (0, 1)] for m, (y, d) in MEASURES.items()}
+
+
+def check_estimates(readout, users):
+    """The program uses the delta method. This leaves out each user in turn (the jackknife)."""
+    sums = [
+        {(a, b): sum(u[a] * u[b] for u in users if u["group"] == g) for a, b in PAIRS} for g in GROUPS
+    ]
+    whole = levels(sums)
+    without = [
+        levels([
+            {(a, b): s[a, b] - u[a] * u[b] * (u["group"] == g) for a, b in PAIRS}
+            for g, s in zip(GROUPS, sums)
+        ])
+        for u in users
+    ]
+
+    def half_width(measure, f):
+        return 1.96 * sum((f(*other[measure]) - f(*whole[measure])) ** 2 for other in without) ** 0.5
+
+    for measure, (control, treatment) in whole.items():
+        cells = readout[measure]
+        places = len(cells[0].split(".")[1])
+        assert cells[:2] == [f"{control:.{places}f}", f"{treatment:.{places}f}"], (measure, cells)
+
+        change, printed_width = cells[2].split(" ± ")
+        assert change == f"{treatment - control:+.{places}f}", (measure, cells)
+        width = half_width(measure, lambda c, t: t - c)
+        assert abs(float(printed_width) / width - 1) < 0.02, (measure, cells, width)
+
+        low, high = (float(end.rstrip("%")) for end in cells[3].split(" to "))
+        lift, width = 100 * (treatment / control - 1), half_width(measure, lambda c, t: 100 * t / c)
+        assert abs((high - low) / 2 / width - 1) < 0.02, (measure, cells, width)
+        assert abs((high + low) / 2 - lift) < 0.1 * width, (measure, cells, lift)
+
+
+text = generate(5000)
+readout = run([text])
+check_totals(readout, parse(text), 1)
+check_estimates(readout, parse(text))
+
+# Ten million users, among whom are a refund and amounts that are too large for the vector lanes.
+text = generate(9998) + b"x,control,1,1,-5,1,1,-999\ny,treatment,1,1,100000000,1,1,9223372036854775807\n"
+header, rows = text.split(b"\n", 1)
+check_totals(run([header + b"\n"] + [rows] * 1000), parse(text), 1000)

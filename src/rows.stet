@@ -22,6 +22,7 @@ pub data GroupNames { control: Text = "control", treatment: Text = "treatment" }
 
 pub type Problem =
   | no_header
+  | carriage_return
   | missing_column(Text)
   | repeated_column(Text)
   | unclosed_quote
@@ -32,6 +33,7 @@ pub type Problem =
 pub fn Problem.message(self) -> Text {
   match self {
     :no_header => "the input is empty, with no header"
+    :carriage_return => "lines have to end with LF or CR LF, and not with CR alone"
     :missing_column(name) => "the header has no column named {name}"
     :repeated_column(name) => "the header has more than one column named {name}"
     :unclosed_quote => "a quote isn't closed by the end of the line"
@@ -52,6 +54,9 @@ pub type Layout {
 }
 
 pub fn Layout.from_header(line: [u8], names: GroupNames) -> Layout {
+  // A file whose lines end with CR alone would pass for a long header and no users.
+  if line.has('\r') { fail Problem.carriage_return }
+
   titles = split_cells(line.strip_prefix("\u{feff}") else line)
   group_cell = find_title(titles, "group")
   var value_cells: [Size; column_count] = [0; column_count]

@@ -46,3 +46,7 @@ test "a row that can't be read is refused" {
   amount = each("", "4.50", " 4", "1e3", "-", "9223372036854775808")
   expect parse("control,1,2,3,{amount},5,6") fails Problem.bad_number(:spend_cents)
 }
+
+test "rows that end with CR alone aren't taken for more of the header" {
+  expect parse("", "{header},note\rcontrol,1,2,3,4,5,6,x") fails Problem.carriage_return
+}

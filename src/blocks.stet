@@ -7,13 +7,14 @@ import ./sums { Experiment, Subtotal, pair_count, pair_index }
 pub const block_rows = 512
 pub type Small = i32 where -99_999_999 <= it <= 99_999_999
 pub type RowCount = Int where 0 <= it <= block_rows
+pub type Mask = i32 where -1 <= it <= 0
 
 const lanes = 8
 
 // A row's mask is all ones for its group, and 0 for the other. A row in neither isn't counted.
 pub data Block {
   columns: [[Small; block_rows]; column_count] = [[0; block_rows]; column_count],
-  masks: [[i32; block_rows]; 2] = [[0; block_rows]; 2],
+  masks: [[Mask; block_rows]; 2] = [[0; block_rows]; 2],
 }
 
 pub fn Block.is_empty_at(self, row: Int) -> Bool { (@masks[0][row] | @masks[1][row]) == 0 }
@@ -58,8 +59,21 @@ pub fn Accumulator.finish(take self) -> Experiment {
   experiment
 }
 
+// Whether `subtotal` is what adding up the group's rows, among the first `count`, gives.
+spec fn is_plain_sum(subtotal: Subtotal, block: Block, group: Group, count: RowCount) -> Bool {
+  members = range_list(0, count).filter(row => block.masks[Int(group)][row] != 0)
+  subtotal.users == members.size and every b in 0..column_count {
+    subtotal.totals[b] == members.sum(row => block.columns[b][row]) and every a in 0..=b {
+      subtotal.products[pair_index(a, b)]
+        == members.sum(row => Int(block.columns[a][row]) * block.columns[b][row])
+    }
+  }
+}
+
 // The additions never wrap (see `block_rows`), and `+%` keeps overflow guards out of the loop.
 simd fn masked_sums(block: Block, group: Group, count: RowCount) -> Subtotal {
+  tested claim is_plain_sum(result, block, group, count.round_up(lanes))
+
   mask = block.masks[Int(group)]
   var users = [0; lanes], totals = [[0; lanes]; column_count], products = [[0; lanes]; pair_count]
   for step in 0..count.ceil_div(lanes) {

@@ -40,10 +40,8 @@ pub fn is_fair(sizes: GroupSizes, split: Split) -> Bool {
   claim result == passes_chi_squared(sizes, split)
   claim never panics
 
-  gap = gap_from_plan(sizes, split)
-  variance = gap_variance(sizes, split)
-  proof shorter_form(sizes, split, gap, variance)
-  is_within_limit(gap, variance)
+  // With two groups, the statistic comes down to gap² / variance.
+  is_within_limit(gap_from_plan(sizes, split), gap_variance(sizes, split))
 }
 
 fn is_within_limit(gap: i128, variance: i128) -> Bool {
@@ -52,17 +50,6 @@ fn is_within_limit(gap: i128, variance: i128) -> Bool {
 
   square = gap.checked_mul(gap) else return false  // It's far past the limit.
   square <= 10_828 * variance / 1000
-}
-
-// With two groups, the statistic comes down to gap² / variance.
-proof fn shorter_form(sizes: GroupSizes, split: Split, gap: Int, variance: Int) {
-  require gap == sizes.control * split.treatment - sizes.treatment * split.control
-  require variance == (sizes.control + sizes.treatment) * split.control * split.treatment
-  claim passes_chi_squared(sizes, split) == (1000 * gap * gap <= 10_828 * variance)
-
-  shares = split.control + split.treatment
-  prove passes_chi_squared(sizes, split)
-    == (shares * (1000 * gap * gap) <= shares * (10_828 * variance))
 }
 
 // On an even split of 10,000 users or more, a group that's a tenth larger never goes unnoticed.

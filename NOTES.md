@@ -19,3 +19,21 @@
 5. A row that can't be read stops the readout and is named. It's never skipped or guessed at.
 6. A 95% interval holds the true change about 95% of the time, and too little data gives no
    interval instead of a confident one.
+
+## Other rules that a user would notice
+- There are exactly two groups, whose names match case and all. Any other group is a bad line.
+- A row is one line, ending with LF or CR LF. A cell may be in quotes and hold commas, but not a line
+  break. Empty lines are skipped, and cells aren't trimmed.
+- A number is whole and fits in 64 bits. An empty cell is refused, and isn't taken for 0.
+- More is better for every measure.
+- Percentages have at most two decimal places. A lift's interval is rounded outward to two, and the
+  decision goes by the rounded ends that are printed.
+- An earlier column that's constant, or follows from the others, is left out of the adjustment.
+- A measure shows "too little data" unless each group has two more users than there are earlier
+  columns in use. For a ratio that's the effective number of users in its denominator, so one or two
+  buyers give no spend per purchase.
+- A lift is "unknown" unless the control group's level is clearly above 0. A criterion on a measure
+  with an unknown lift or too little data is unclear, so it blocks a launch.
+- After a failed assignment check the estimates are still printed, with a warning, but the criteria
+  aren't judged.
+- An option other than `--protect` can't be given twice.

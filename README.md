@@ -1,3 +1,102 @@
 # readout
 
-A command that judges a product experiment from a CSV file with one row for each user.
+Did the new checkout page help? `readout` takes a CSV file with one row for each user, checks that
+the two groups were fairly assigned, estimates the change in six measures, and recommends that you
+launch, stop or wait.
+
+To build it and try it on a made-up experiment:
+
+    stet build
+    python3 test/generate.py 100000 > tmp/users.csv
+    tmp/main tmp/users.csv --protect visits-per-user=2 --protect spend-per-purchase=1.5
+
+```
+Totals                  control    treatment
+users                    50,247       49,753
+visits_before           328,432      324,107
+purchases_before         65,817       65,262
+spend_cents_before  222,989,411  222,764,185
+visits                  327,671      323,068
+purchases                65,227       68,575
+spend_cents         221,124,040  232,298,038
+
+Assignment check: passed (planned split 50:50, p = 0.1182)
+
+Adjusted for earlier behavior, with 95% intervals. Spending is in cents.
+Measure              control  treatment              change              lift  variance cut
+spend-per-user       4398.98    4670.80     +271.82 ± 65.42  +4.65% to +7.73%           50%
+purchases-per-user    1.2969     1.3795    +0.0826 ± 0.0155  +5.13% to +7.61%           42%
+visits-per-user       6.5154     6.4993    -0.0161 ± 0.0435  -0.92% to +0.43%           69%
+spend-per-visit       675.17     718.66       +43.50 ± 8.25  +5.18% to +7.72%           14%
+purchases-per-visit  0.19906    0.21225  +0.01320 ± 0.00196  +5.61% to +7.65%            0%
+spend-per-purchase   3391.80    3385.86       -5.94 ± 23.91  -0.88% to +0.54%           31%
+
+Goal       spend-per-user lift is above 0%           met
+Protected  visits-per-user falls by at most 2%       met
+Protected  spend-per-purchase falls by at most 1.5%  met
+
+Recommendation: launch
+Every criterion is met.
+```
+
+The lift is the change as a percentage of the control group's level. The variance cut is how much
+noise the adjustment removed: 50% is as good as having twice the users.
+
+## The input
+The file, or standard input, has a header that names these columns in any order. Others are ignored.
+
+| Column | Holds |
+|-|-|
+| `group` | `control` or `treatment`, or the names that you give by `--control` and `--treatment` |
+| `visits`, `purchases` | counts during the experiment |
+| `spend_cents` | whole cents spent during it, which refunds may make negative |
+| `visits_before`, `purchases_before`, `spend_cents_before` | the same before it, or 0 for a new user |
+
+The exit code is 0 for any readout, 1 for a line that can't be read, 2 for a wrong option or a file
+that can't be read, and 3 if output was lost.
+
+## Your criteria
+| Option | Meaning | Default |
+|-|-|-|
+| `--goal MEASURE` | the measure that should improve | `spend-per-user` |
+| `--min-lift PERCENT` | what its lift has to exceed | 0 |
+| `--protect MEASURE=PERCENT` | a measure and the most that it may fall; can be repeated | none |
+| `--min-users N` | the users that each group needs before the goal is judged | 1000 |
+| `--confidence PERCENT` | the intervals' confidence level | 95 |
+| `--split C:T` | the planned ratio of control users to treatment users | 50:50 |
+
+The first of these that applies is the recommendation:
+1. **Wait, with no winner,** if the group sizes fail a chi-squared test of the split at p = 0.001.
+2. **Stop** if a protected measure's whole interval is below its margin.
+3. **Wait** if a group has too few users.
+4. **Stop** if the goal's whole interval is at or below the minimum lift.
+5. **Launch** if the goal's whole interval is above it, and no protected measure's reaches below its
+   margin.
+6. Otherwise, **wait**.
+
+## The method
+Each total is adjusted by a regression on earlier spending, visits and purchases (CUPED). Errors come
+from the delta method and Student's t, and a lift's interval is Fieller's.
+
+The intervals are for one look at a large sample. Set `--min-users` to the size that you planned,
+and raise `--confidence` if you'll act on repeated looks. With very skewed spending and an uneven
+split they can be too narrow: with some 50 buyers in the smaller group of a 90:10 split, a 95%
+interval missed 9% of the time.
+
+Rows are parsed and summed in vector lanes, on all cores. On four cores, 30 million users (1 GB) took
+0.3 s and 6 MB of memory, where parsing and adding a row at a time on one core took 16 s.
+
+## What's proved, and what's tested
+**Proved,** for any group sizes, intervals and criteria:
+- The assignment check is exactly the chi-squared test. On a 50:50 split of 10,000 users or more, it
+  never passes a group that's a tenth larger than the other.
+- When the sizes fail it, the decision is to wait, and never to launch or to stop.
+- The decision is never to launch while a protected measure is shown to be worse than its margin.
+- The decision is to launch, or to stop, exactly when the list above says so.
+
+**Only tested:**
+- User counts, totals, squares and cross products match a plain version exactly, on generated and
+  damaged rows. The built program's counts and totals match Python's on ten million users.
+- The estimates agree with a separate Python version, and in simulated experiments the intervals
+  hold the true lift about as often as they should.
+- Reading the options, handing the sizes and intervals to the decision, and printing the readout.

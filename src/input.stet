@@ -1,21 +1,52 @@
 // Reads the input a piece at a time, and adds the pieces up on all cores.
 import cores
 import io
-import ./pieces { BadLine, Tally }
+import ./pieces { BadLine, PieceReader, Tally }
+import ./ranges { Range }
 import ./rows { GroupNames, Layout }
 import ./sums { Experiment }
 
-// A piece is still in its core's cache when it's added up.
-const usual_piece_size = 1 << 19
+// How many bytes a core takes at once.
+// - `read`: from a file. They're still in the core's cache when they're added up.
+// - `range`: of a file, to read by itself.
+// - `piece`: from a stream.
+pub data Sizes { read: Size = 1 << 17, range: Size = 1 << 22, piece: Size = 1 << 19 }
 
-pub fn add_up(
-  take reader: io.Reader,
-  names: GroupNames,
-  piece_size: Size = usual_piece_size,
-) -> Experiment {
+// Reads standard input if there's no path.
+pub fn add_up(path: Path?, names: GroupNames, sizes: Sizes = Sizes {}) -> Experiment {
+  opened = if path is some(name) { io.open(name) } else { io.open_stdin() }
+  var reader = if opened is some(file) { file.reader() } else { io.stdin() }
   header = reader.read_line() else fail BadLine { line: 1, problem: :no_header }
   layout = Layout.from_header(header, names) catch problem { fail BadLine { line: 1, problem } }
 
+  total = if opened is some(file) and reader.size() is some(size) and size > sizes.read {
+    add_up_file(file, Range { start: reader.position(), end: size }, layout, sizes)
+  } else {
+    add_up_stream(reader, layout, sizes.piece)
+  }
+
+  total.experiment
+}
+
+// Each core reads its own ranges of the file, so nothing is copied from one core to another.
+fn add_up_file(file: io.File, rows: Range, layout: Layout, sizes: Sizes) -> Tally {
+  cores.fold(rows.split(sizes.range), :in_order, Tally { lines: 1 }, range => {
+    var reader = PieceReader.new()
+    ranges.read_lines(
+      file,
+      range,
+      rows.end,
+      sizes.read,
+      lines => reader.add(lines, layout),
+    ) catch BadLine(bad) {
+      return Outcome.refused(bad)
+    }
+
+    Outcome.added(reader.finish())
+  }, add_outcome)
+}
+
+fn add_up_stream(take reader: io.Reader, layout: Layout, piece_size: Size) -> Tally {
   (total, _) = cores.fold_stream(
     Source { reader, piece_size },
     Source.next,
@@ -25,7 +56,7 @@ pub fn add_up(
     add_outcome,
   )
 
-  total.experiment
+  total
 }
 
 type Source { reader: io.Reader, piece_size: Size, unfinished_line: List<u8> = [] }

@@ -23,27 +23,36 @@ fn sample() -> (Text, Experiment) {
   (text, experiment)
 }
 
-fn add_up_file(piece_size: Size) -> Experiment {
-  add_up(io.reader("users.csv"), GroupNames {}, piece_size)
-}
+fn add_up_saved(sizes: Sizes) -> Experiment { add_up("users.csv", GroupNames {}, sizes) }
+
+// The sample is small enough to be read as a stream, unless `read` is smaller than it.
+const cuts = [
+  Sizes { piece: 1 },
+  Sizes { piece: 10_000 },
+  Sizes {},
+  Sizes { read: 1, range: 3000 },
+  Sizes { read: 1000, range: 10_000 },
+  Sizes { read: 10_000 },
+]
 
 test "the sums don't depend on where the input is cut" {
   (text, expected) = sample()
   Fs.files["users.csv"] = copy (text + each("", "\n")).bytes
-  expect add_up_file(each(1, 10_000, usual_piece_size)) == expected
+  expect add_up_saved(each(cuts)) == expected
 }
 
 test "the first bad line is named, by its number in the whole input" {
   (text, _) = sample()
   Fs.files["users.csv"] = copy "{text}\n\nbad\n{text}".bytes
-  expect add_up_file(each(1, 10_000)) fails BadLine { line: 1003, problem: :wrong_width(1, 8) }
+  expect add_up_saved(each(cuts)) fails BadLine { line: 1003, problem: :wrong_width(1, 8) }
 }
 
 test "a read that fails never gives the sums of part of the file" {
   (text, expected) = sample()
   Fs.files["users.csv"] = copy text.bytes
+  sizes = each(Sizes { piece: 1 }, Sizes { read: 10_000, range: 20_000 })
   simulate(() => {
-    experiment = add_up_file(1) catch io.Error(_) { return }
+    experiment = add_up_saved(sizes) catch io.Error(_) { return }
     expect experiment == expected
   })
 }

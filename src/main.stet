@@ -53,7 +53,7 @@ fn report_error(exit_code: u8, message: Str) -> u8 {
 fn main() -> u8 {
   options = cli.read<Options>("readout", reject_repeats: true) catch e { return cli.report(e) }
   names = GroupNames { control: options.control, treatment: options.treatment }
-  experiment = input.add_up(io.reader_or_stdin(options.file?.path()), names) catch e {
+  experiment = input.add_up(options.file?.path(), names) catch e {
     return match e {
       BadLine(bad) => report_error(1, "line {bad.line}: {bad.problem.message()}")
       io.Error(reason) => report_error(2, "{reason}")

@@ -1,104 +1,169 @@
 // Adds users up a block at a time, in vector lanes. Each group's sums come from the same columns,
 // with the other group's rows masked to 0, so there's no branch on a user's group.
+//
+// A number is kept as two limbs of four digits, since a processor multiplies and adds 32 pairs of
+// those in one instruction. A column of counts seldom needs its high limbs, which are then skipped.
 import ./rows { Group, User, column_count }
-import ./sums { Experiment, Subtotal, pair_count, pair_index }
+import ./sums { Experiment, Subtotal, pair_index }
 
-// A block's sums fit in an Int, since 512 * 99,999,999² is less than 2^63.
-pub const block_rows = 512
+// A 32-bit lane gets 16 of a block's products, and 16 * 9,999² is less than 2^31.
+pub const block_rows = 256
+pub const limb_base = 10_000
+pub type Limb = i16 where -limb_base < it < limb_base
+pub type Limbs = [Limb; block_rows]
 pub type Small = i32 where -99_999_999 <= it <= 99_999_999
 pub type RowCount = Int where 0 <= it <= block_rows
-pub type Mask = i32 where -1 <= it <= 0
+pub type Mask = i16 where -1 <= it <= 0
 
-const lanes = 8
+// Where a block keeps each column's limbs. After them comes a column of ones, whose products are
+// the totals and the number of users.
+pub fn low_limb(column: Int) -> Int { 2 * column }
+pub fn high_limb(column: Int) -> Int { 2 * column + 1 }
+const ones = 2 * column_count
+const limb_count = ones + 1
+type LimbIndex = Int where 0 <= it < limb_count
 
-// A row's mask is all ones for its group, and 0 for the other. A row in neither isn't counted.
+// - `is_used`: where it's false, those limbs count as 0, whatever they hold.
+// - `masks`: all ones for a row's group, and 0 for the other. A row in neither isn't counted.
 pub data Block {
-  columns: [[Small; block_rows]; column_count] = [[0; block_rows]; column_count],
+  limbs: [Limbs; limb_count] = [[1; block_rows]; limb_count],
+  is_used: [Bool; limb_count] = [true; limb_count],
   masks: [[Mask; block_rows]; 2] = [[0; block_rows]; 2],
 }
 
 pub fn Block.is_empty_at(self, row: Int) -> Bool { (@masks[0][row] | @masks[1][row]) == 0 }
 
-pub type Accumulator {
-  pub block: Block,
-  control: Subtotal,
-  treatment: Subtotal,
-  large_users: Experiment,
+fn Block.set(edit self, row: Int, column: Int, value: Small) {
+  high = high_limb(column)
+  if value.abs() >= limb_base and not @is_used[high] {
+    @limbs[high].fill(0)
+    @is_used[high] = true
+  }
+
+  @limbs[low_limb(column)][row] = Limb(value % limb_base)
+  @limbs[high][row] = Limb(value / limb_base)
 }
 
-pub fn Accumulator.new() -> Accumulator {
-  Accumulator {
-    block: Block {},
-    control: Subtotal {},
-    treatment: Subtotal {},
-    large_users: Experiment {},
-  }
+// A sum that's spread over a vector's lanes.
+const lanes = 8
+type Spread = [Int; lanes]
+
+// For each pair of limbs, the sum of their products in each group.
+const limb_pair_count = limb_count * (limb_count + 1) / 2
+type Products = [[Spread; 2]; limb_pair_count]
+
+fn limb_pair(a: LimbIndex, b: LimbIndex) -> Int { b * (b + 1) / 2 + a }
+
+// A block adds less than 2^32 to a lane of `products`, so this many can't overflow one. An
+// accumulator only takes one piece of the input, which has far fewer.
+type BlockCount = Int where 0 <= it <= 1 << 31
+
+pub type Accumulator {
+  pub block: Block = Block {},
+  products: Products = [[[0; lanes]; 2]; limb_pair_count],
+  blocks: BlockCount = 0,
+  large_users: Experiment = Experiment {},
 }
+
+pub fn Accumulator.new() -> Accumulator { Accumulator {} }
 
 // Puts a user in an empty row of the block. One whose numbers are too large for it is added now.
 pub fn Accumulator.put(edit self, row: Int, user: User) {
   for column, value in user.values {
-    @block.columns[column][row] = Small.of(value) else return @large_users.add(user)
+    @block.set(row, column, Small.of(value) else return @large_users.add(user))
   }
 
   @block.masks[Int(user.group)][row] = -1
 }
 
-// Adds up the block, whose rows from `count` on have to be empty, and leaves it all empty.
-pub fn Accumulator.flush(edit self, count: RowCount) {
-  @control.merge(masked_sums(@block, :control, count))
-  @treatment.merge(masked_sums(@block, :treatment, count))
-  for edit mask in @block.masks { mask[..count].fill(0) }
+// Adds up the block, and leaves it empty.
+pub fn Accumulator.flush(edit self) {
+  @blocks += 1
+  add_products(edit @products, @block)
+  @block.masks = [[0; block_rows]; 2]
+}
+
+simd fn add_products(edit products: Products, block: Block) {
+  var used: [LimbIndex; limb_count] = [0; limb_count], used_count = 0
+  for limb in 0..limb_count {
+    used[used_count] = limb
+    used_count += Int(block.is_used[limb])
+  }
+
+  for place, b in used[..used_count] {
+    control = masked(block.limbs[b], block.masks[0])
+    treatment = masked(block.limbs[b], block.masks[1])
+    for a in used[..place + 1] {
+      sums = [dot(control, block.limbs[a]), dot(treatment, block.limbs[a])]
+      edit totals = products[limb_pair(a, b)]
+      for group in 0..2 {
+        for k in 0..lanes { totals[group][k] +%= sums[group][k] }  // See `BlockCount`.
+      }
+    }
+  }
+}
+
+// A column of limbs, as vectors.
+type Vectors = [[Limb; 32]; block_rows / 32]
+
+inline fn masked(limbs: Limbs, mask: [Mask; block_rows]) -> Vectors {
+  var vectors: Vectors = [[0; 32]; block_rows / 32]
+  for step in 0..block_rows / 32 {
+    for k in 0..32 {
+      vectors[step][k] = limbs[32 * step + k] & mask[32 * step + k]
+    }
+  }
+
+  vectors
+}
+
+// The additions never wrap (see `block_rows`), and `+%` keeps overflow guards out of the loop.
+inline fn dot(a: Vectors, b: Limbs) -> Spread {
+  tested claim result.sum()
+    == range_list(0, block_rows).sum(row => Int(a[row / 32][row % 32]) * b[row])
+
+  var sums = [i32(0); 16]
+  for step in 0..block_rows / 32 {
+    for k in 0..16 {
+      at = 32 * step + 2 * k
+      sums[k] +%= i32(a[step][2 * k]) * i32(b[at]) + i32(a[step][2 * k + 1]) * i32(b[at + 1])
+    }
+  }
+
+  var spread = [0; lanes]
+  for k in 0..lanes { spread[k] = Int(sums[k]) + Int(sums[lanes + k]) }
+  spread
 }
 
 // All the users that have been put and flushed.
 pub fn Accumulator.finish(take self) -> Experiment {
   var experiment = take @large_users
-  experiment.control.add_subtotal(@control)
-  experiment.treatment.add_subtotal(@treatment)
+  experiment.control.add_subtotal(subtotal_of(@products, :control))
+  experiment.treatment.add_subtotal(subtotal_of(@products, :treatment))
   experiment
 }
 
-// Whether `subtotal` is what adding up the group's rows, among the first `count`, gives.
-spec fn is_plain_sum(subtotal: Subtotal, block: Block, group: Group, count: RowCount) -> Bool {
-  members = range_list(0, count).filter(row => block.masks[Int(group)][row] != 0)
-  subtotal.users == members.size and every b in 0..column_count {
-    subtotal.totals[b] == members.sum(row => block.columns[b][row]) and every a in 0..=b {
-      subtotal.products[pair_index(a, b)]
-        == members.sum(row => Int(block.columns[a][row]) * block.columns[b][row])
-    }
-  }
-}
-
-// The additions never wrap (see `block_rows`), and `+%` keeps overflow guards out of the loop.
-simd fn masked_sums(block: Block, group: Group, count: RowCount) -> Subtotal {
-  tested claim is_plain_sum(result, block, group, count.round_up(lanes))
-
-  mask = block.masks[Int(group)]
-  var users = [0; lanes], totals = [[0; lanes]; column_count], products = [[0; lanes]; pair_count]
-  for step in 0..count.ceil_div(lanes) {
-    at = step * lanes
-    var values = [[i32(0); lanes]; column_count]
-    for k in 0..lanes { users[k] -%= Int(mask[at + k]) }
-    for b in 0..column_count {
-      for k in 0..lanes { values[b][k] = block.columns[b][at + k] & mask[at + k] }
-      for k in 0..lanes { totals[b][k] +%= Int(values[b][k]) }
-      for a in 0..=b {
-        for k in 0..lanes {
-          products[pair_index(a, b)][k] +%= Int(values[a][k]) * Int(values[b][k])
-        }
-      }
+fn subtotal_of(products: Products, group: Group) -> Subtotal {
+  var subtotal = Subtotal { users: Size(limb_sum(products, group, ones, ones)) }
+  for b in 0..column_count {
+    subtotal.totals[b] = column_sum(products, group, b, ones)
+    for a in 0..=b {
+      subtotal.products[pair_index(a, b)] = column_sum(products, group, b, low_limb(a))
+        + limb_base * column_sum(products, group, b, high_limb(a))
     }
   }
 
-  var subtotal = Subtotal { users: users.sum() }
-  for b in 0..column_count { subtotal.totals[b] = sum_of_lanes(totals[b]) }
-  for pair in 0..pair_count { subtotal.products[pair] = sum_of_lanes(products[pair]) }
   subtotal
 }
 
-inline fn sum_of_lanes(vector: [Int; lanes]) -> Int {
-  var sum = 0
-  for k in 0..lanes { sum +%= vector[k] }
+// The group's sum of a whole column times a limb.
+fn column_sum(products: Products, group: Group, column: Int, limb: Int) -> i128 {
+  limb_sum(products, group, low_limb(column), limb)
+    + limb_base * limb_sum(products, group, high_limb(column), limb)
+}
+
+fn limb_sum(products: Products, group: Group, a: Int, b: Int) -> i128 {
+  var sum: i128 = 0
+  for lane in products[limb_pair(min(a, b), max(a, b))][Int(group)] { sum += lane }
   sum
 }

@@ -8,7 +8,7 @@ fn in_blocks(users: [User], size: RowCount) -> Experiment {
   var accumulator = Accumulator.new()
   for block in users.chunks(size) {
     for row, user in block { accumulator.put(row, user) }
-    accumulator.flush(block.size)
+    accumulator.flush()
   }
 
   accumulator.finish()
@@ -31,4 +31,19 @@ test "full blocks of the largest numbers don't overflow" {
   user = User { group: each(Group.all), values: [-most, most, most, most, most, most] }
   users = List.filled(2 * block_rows + 3, user)
   expect in_blocks(users, block_rows) == one_by_one(users)
+}
+
+test "high limbs that were skipped count as 0 once a user needs them" {
+  users = [
+    User { group: :control, values: [1, 2, 3, 4, 5, 6] },
+    User { group: :control, values: [each(9999, 10_000, -10_000), 2, 3, 4, 5, 6] },
+  ]
+
+  var accumulator = Accumulator.new()
+  accumulator.put(0, users[0])
+  accumulator.block.limbs[high_limb(0)].fill(77)
+  accumulator.block.is_used[high_limb(0)] = false
+  accumulator.put(1, users[1])
+  accumulator.flush()
+  expect accumulator.finish() == one_by_one(users)
 }

@@ -1,7 +1,7 @@
 // Turns a window's lines into a block's columns, a column at a time. It only reads the usual kind
 // of row, and leaves any other in neither group, for the row parser to read or refuse.
 import masks
-import ./blocks { Block, RowCount, Small, block_rows }
+import ./blocks { Block, Limb, RowCount, block_rows, high_limb, low_limb }
 import ./cells { Window, window_size }
 import ./rows { Layout, column_count }
 
@@ -33,10 +33,16 @@ pub simd fn fill(
       words[row] = digit_word(window.text.load_le64(start), size)
     }
 
+    var highs: Limb = 0
     for row in 0..count {
       doubts[row] |= not_digits(words[row])
-      block.columns[column][row] = value_of(words[row])
+      (high, low) = limbs_of(words[row])
+      block.limbs[low_limb(column)][row] = low
+      block.limbs[high_limb(column)][row] = high
+      highs = max(highs, high)
     }
+
+    block.is_used[high_limb(column)] = highs > 0
   }
 
   control = Name.of(layout.names.control)
@@ -45,8 +51,8 @@ pub simd fn fill(
   for row in 0..count {
     (start, size) = span(window, Int(first_cells[row]) + layout.group_cell, is_last)
     is_sure = doubts[row] == 0
-    block.masks[0][row] = -i32(is_sure & control.is_at(window, start, size))
-    block.masks[1][row] = -i32(is_sure & treatment.is_at(window, start, size))
+    block.masks[0][row] = -i16(is_sure & control.is_at(window, start, size))
+    block.masks[1][row] = -i16(is_sure & treatment.is_at(window, start, size))
   }
 }
 
@@ -76,13 +82,12 @@ inline fn digit_word(bytes: u64, size: Int) -> u64 {
 // Returns 0 if every byte is below 10.
 inline fn not_digits(word: u64) -> u64 { (word | (word +% 6 * each_byte)) & (0xf0 * each_byte) }
 
-// Joins neighboring digits into pairs, then fours, and then all eight. The `min` only affects a
+// Joins neighboring digits into pairs, and then fours. The `min` only affects a
 // word that isn't digits, whose row is masked out.
-inline fn value_of(word: u64) -> Small {
+inline fn limbs_of(word: u64) -> (Limb, Limb) {
   pairs = (word *% 10 +% (word >> 8)) & 0x00ff_00ff_00ff_00ff
   fours = (pairs *% 100 +% (pairs >> 16)) & 0x0000_ffff_0000_ffff
-  value = (fours & 0xffff) * 10_000 + (fours >> 32)
-  Small(min(value, 99_999_999))
+  (Limb(min(fours & 0xffff, 9999)), Limb(min(fours >> 32, 9999)))
 }
 
 // A group's name, padded to a vector. A longer name matches nothing here.

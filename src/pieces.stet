@@ -54,7 +54,7 @@ fn PieceReader.add_window(edit self, layout: Layout) {
       }
     }
 
-    @accumulator.flush(count)
+    @accumulator.flush()
     @lines += count
   }
 }
@@ -62,7 +62,7 @@ fn PieceReader.add_window(edit self, layout: Layout) {
 fn PieceReader.add_line_by_line(edit self, lines: [u8], layout: Layout) {
   for line in (lines.strip_suffix("\n") else lines).split('\n') {
     put_line(edit @accumulator, 0, line, @lines + 1, layout)
-    @accumulator.flush(1)
+    @accumulator.flush()
     @lines += 1
   }
 }

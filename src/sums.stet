@@ -47,12 +47,6 @@ pub data Subtotal {
   products: [i128; pair_count] = [0; pair_count],
 }
 
-pub fn Subtotal.merge(edit self, other: Subtotal) {
-  @users += other.users
-  for i, total in other.totals { @totals[i] += total }
-  for i, product in other.products { @products[i] += product }
-}
-
 pub fn Sums.add_subtotal(edit self, subtotal: Subtotal) {
   @users += subtotal.users
   for i, total in subtotal.totals { @totals[i] = @totals[i].add(Integer.from_i128(total)) }

@@ -10,6 +10,7 @@ import ./sums { Experiment, Subtotal, pair_index }
 pub const block_rows = 256
 pub const limb_base = 10_000
 pub type Limb = i16 where -limb_base < it < limb_base
+pub type Bound = Int where 0 <= it < limb_base
 pub type Limbs = [Limb; block_rows]
 pub type Small = i32 where -99_999_999 <= it <= 99_999_999
 pub type RowCount = Int where 0 <= it <= block_rows
@@ -23,44 +24,43 @@ const ones = 2 * column_count
 const limb_count = ones + 1
 type LimbIndex = Int where 0 <= it < limb_count
 
-// - `is_used`: where it's false, those limbs count as 0, whatever they hold.
+// - `bounds`: no limb of a row in a group is further from 0. Where it's 0, those limbs count as 0,
+//   whatever they hold.
 // - `masks`: all ones for a row's group, and 0 for the other. A row in neither isn't counted.
 pub data Block {
   limbs: [Limbs; limb_count] = [[1; block_rows]; limb_count],
-  is_used: [Bool; limb_count] = [true; limb_count],
+  bounds: [Bound; limb_count] = [1; limb_count],
   masks: [[Mask; block_rows]; 2] = [[0; block_rows]; 2],
 }
 
-pub fn Block.is_empty_at(self, row: Int) -> Bool { (@masks[0][row] | @masks[1][row]) == 0 }
-
-fn Block.set(edit self, row: Int, column: Int, value: Small) {
-  high = high_limb(column)
-  if value.abs() >= limb_base and not @is_used[high] {
-    @limbs[high].fill(0)
-    @is_used[high] = true
-  }
-
-  @limbs[low_limb(column)][row] = Limb(value % limb_base)
-  @limbs[high][row] = Limb(value / limb_base)
+fn Block.set(edit self, row: Int, limb: Int, value: Limb) {
+  if @bounds[limb] == 0 and value != 0 { @limbs[limb].fill(0) }
+  @limbs[limb][row] = value
+  @bounds[limb] = max(@bounds[limb], Int(value).abs())
 }
 
-// A sum that's spread over a vector's lanes.
-const lanes = 8
-type Spread = [Int; lanes]
-
-// For each pair of limbs, the sum of their products in each group.
 const limb_pair_count = limb_count * (limb_count + 1) / 2
-type Products = [[Spread; 2]; limb_pair_count]
-
 fn limb_pair(a: LimbIndex, b: LimbIndex) -> Int { b * (b + 1) / 2 + a }
 
-// A block adds less than 2^32 to a lane of `products`, so this many can't overflow one. An
+const lanes = 16
+
+// For each pair of limbs, the sum of their products in each group, which is `recent` + `earlier`.
+// - `loads`: no lane of `recent` is further from 0. It's moved to `earlier` before it can overflow.
+type Products {
+  recent: [[[i32; lanes]; 2]; limb_pair_count] = [[[0; lanes]; 2]; limb_pair_count],
+  earlier: [[[Int; 8]; 2]; limb_pair_count] = [[[0; 8]; 2]; limb_pair_count],
+  loads: [u32; limb_pair_count] = [0; limb_pair_count],
+}
+
+// A block adds less than 2^32 to a lane of `earlier`, so this many can't overflow one. An
 // accumulator only takes one piece of the input, which has far fewer.
 type BlockCount = Int where 0 <= it <= 1 << 31
 
+// Its arrays are boxed because that puts them at a multiple of 64 bytes, where vectors load
+// fastest.
 pub type Accumulator {
-  pub block: Block = Block {},
-  products: Products = [[[0; lanes]; 2]; limb_pair_count],
+  pub block: Box<Block> = Box.of(Block {}),
+  products: Box<Products> = Box.of(Products {}),
   blocks: BlockCount = 0,
   large_users: Experiment = Experiment {},
 }
@@ -70,7 +70,9 @@ pub fn Accumulator.new() -> Accumulator { Accumulator {} }
 // Puts a user in an empty row of the block. One whose numbers are too large for it is added now.
 pub fn Accumulator.put(edit self, row: Int, user: User) {
   for column, value in user.values {
-    @block.set(row, column, Small.of(value) else return @large_users.add(user))
+    small = Small.of(value) else return @large_users.add(user)
+    @block.set(row, low_limb(column), Limb(small % limb_base))
+    @block.set(row, high_limb(column), Limb(small / limb_base))
   }
 
   @block.masks[Int(user.group)][row] = -1
@@ -79,7 +81,7 @@ pub fn Accumulator.put(edit self, row: Int, user: User) {
 // Adds up the block, and leaves it empty.
 pub fn Accumulator.flush(edit self) {
   @blocks += 1
-  add_products(edit @products, @block)
+  add_products(edit @products.value, @block.value)
   @block.masks = [[0; block_rows]; 2]
 }
 
@@ -87,20 +89,37 @@ simd fn add_products(edit products: Products, block: Block) {
   var used: [LimbIndex; limb_count] = [0; limb_count], used_count = 0
   for limb in 0..limb_count {
     used[used_count] = limb
-    used_count += Int(block.is_used[limb])
+    used_count += Int(block.bounds[limb] > 0)
   }
 
   for place, b in used[..used_count] {
     control = masked(block.limbs[b], block.masks[0])
     treatment = masked(block.limbs[b], block.masks[1])
     for a in used[..place + 1] {
+      pair = limb_pair(a, b)
+      load = block_rows / lanes * block.bounds[a] * block.bounds[b]
+      if products.loads[pair] + load > i32.max_value() { products.retire(pair) }
+      products.loads[pair] += u32(load)
+
+      // This never wraps (see `loads`).
       sums = [dot(control, block.limbs[a]), dot(treatment, block.limbs[a])]
-      edit totals = products[limb_pair(a, b)]
       for group in 0..2 {
-        for k in 0..lanes { totals[group][k] +%= sums[group][k] }  // See `BlockCount`.
+        for k in 0..lanes { products.recent[pair][group][k] +%= sums[group][k] }
       }
     }
   }
+}
+
+inline fn Products.retire(edit self, pair: Int) {
+  for group in 0..2 {
+    edit sums = @recent[pair][group]
+
+    // This never wraps (see `BlockCount`).
+    for k in 0..8 { @earlier[pair][group][k] +%= Int(sums[k]) + Int(sums[8 + k]) }
+    for k in 0..lanes { sums[k] = 0 }
+  }
+
+  @loads[pair] = 0
 }
 
 // A column of limbs, as vectors.
@@ -118,11 +137,11 @@ inline fn masked(limbs: Limbs, mask: [Mask; block_rows]) -> Vectors {
 }
 
 // The additions never wrap (see `block_rows`), and `+%` keeps overflow guards out of the loop.
-inline fn dot(a: Vectors, b: Limbs) -> Spread {
-  tested claim result.sum()
+inline fn dot(a: Vectors, b: Limbs) -> [i32; lanes] {
+  tested claim result.sum(lane => lane)
     == range_list(0, block_rows).sum(row => Int(a[row / 32][row % 32]) * b[row])
 
-  var sums = [i32(0); 16]
+  var sums = [i32(0); lanes]
   for step in 0..block_rows / 32 {
     for k in 0..16 {
       at = 32 * step + 2 * k
@@ -130,16 +149,14 @@ inline fn dot(a: Vectors, b: Limbs) -> Spread {
     }
   }
 
-  var spread = [0; lanes]
-  for k in 0..lanes { spread[k] = Int(sums[k]) + Int(sums[lanes + k]) }
-  spread
+  sums
 }
 
 // All the users that have been put and flushed.
 pub fn Accumulator.finish(take self) -> Experiment {
   var experiment = take @large_users
-  experiment.control.add_subtotal(subtotal_of(@products, :control))
-  experiment.treatment.add_subtotal(subtotal_of(@products, :treatment))
+  experiment.control.add_subtotal(subtotal_of(@products.value, :control))
+  experiment.treatment.add_subtotal(subtotal_of(@products.value, :treatment))
   experiment
 }
 
@@ -164,6 +181,9 @@ fn column_sum(products: Products, group: Group, column: Int, limb: Int) -> i128 
 
 fn limb_sum(products: Products, group: Group, a: Int, b: Int) -> i128 {
   var sum: i128 = 0
-  for lane in products[limb_pair(min(a, b), max(a, b))][Int(group)] { sum += lane }
+  pair = limb_pair(min(a, b), max(a, b))
+  if products.loads[pair] == 0 { return 0 }
+  for lane in products.recent[pair][Int(group)] { sum += lane }
+  for lane in products.earlier[pair][Int(group)] { sum += lane }
   sum
 }

@@ -42,8 +42,22 @@ test "high limbs that were skipped count as 0 once a user needs them" {
   var accumulator = Accumulator.new()
   accumulator.put(0, users[0])
   accumulator.block.limbs[high_limb(0)].fill(77)
-  accumulator.block.is_used[high_limb(0)] = false
+  accumulator.block.bounds[high_limb(0)] = 0
   accumulator.put(1, users[1])
   accumulator.flush()
   expect accumulator.finish() == one_by_one(users)
+}
+
+test "small numbers move out of the 32-bit lanes before they fill them" {
+  user = User { group: :control, values: [3000, 99, 0, -3000, 1, 0] }
+  var accumulator = Accumulator.new(), expected = Experiment {}
+  for row in 0..block_rows { expected.add(user) }
+  one_block = expected
+  for block in 0..16 {
+    for row in 0..block_rows { accumulator.put(row, user) }
+    accumulator.flush()
+    if block > 0 { expected.merge(one_block) }
+  }
+
+  expect accumulator.finish() == expected
 }

@@ -1,111 +1,155 @@
-// Turns a window's lines into a block's columns, a column at a time. It only reads the usual kind
-// of row, and leaves any other in neither group, for the row parser to read or refuse.
-import masks
-import ./blocks { Block, Limb, RowCount, block_rows, high_limb, low_limb }
-import ./cells { Window, window_size }
-import ./rows { Layout, column_count }
+// Turns a block of lines into limbs. It only reads the usual kind of row, and leaves any other in
+// neither group, for the row parser to read or refuse.
+import ./blocks { Block, RowCount, high_limb, low_limb }
+import ./lines { Starts, reach }
+import ./planes { batch_count, depth }
+import ./rows { Column, GroupNames, Layout }
+import ./scanner { RowSet, Scanner }
 
-// Fills the first `count` rows of the block, from the window's lines that begin at `first_line`.
+// What a row has, from left to right. A step skips at most 255 cells.
+type Step = skip(u8) | group | number(Column)
+
+pub type Plan { pub readonly layout: Layout, steps: List<Step> }
+
+pub fn Plan.of(layout: Layout) -> Plan {
+  var steps = List<Step>()
+  for cell in 0..layout.width {
+    if cell == layout.group_cell {
+      steps.push(:group)
+    } else if layout.value_cells.find(cell) is some(index) {
+      steps.push(:number(Column.all[index]))
+    } else if steps.last() is some(:skip(count)) and count < 255 {
+      steps[steps.size - 1] = :skip(count + 1)
+    } else {
+      steps.push(:skip(1))
+    }
+  }
+
+  Plan { layout, steps }
+}
+
+const every_row: RowSet = [u64.max_value(); batch_count]
+const no_row: RowSet = [0; batch_count]
+
+// Fills the block from the first `count` lines, and returns those that it couldn't read.
 pub simd fn fill(
   edit block: Block,
-  window: Window,
-  first_line: Size,
+  edit scanner: Scanner,
+  text: [u8],
+  starts: Starts,
   count: RowCount,
-  layout: Layout,
-) {
-  require layout.width <= window_size
+  plan: Plan,
+) -> RowSet {
+  require text.size >= reach
 
-  // A line of the wrong width is in doubt. It reads the window's first cells, to stay in bounds.
-  starts = window.line_starts[first_line..first_line + count + 1]
-  var first_cells = [u16(0); block_rows], doubts = [u64(0); block_rows]
-  for row in 0..count {
-    is_whole = Int(starts[row + 1]) - Int(starts[row]) == layout.width
-    first_cells[row] = if is_whole { starts[row] } else { 0 }
-    doubts[row] = u64(not is_whole)
-  }
-
-  var words = [u64(0); block_rows]
-  for column in 0..column_count {
-    cell = layout.value_cells[column]
-    is_last = cell == layout.width - 1
-    for row in 0..count {
-      (start, size) = span(window, Int(first_cells[row]) + cell, is_last)
-      words[row] = digit_word(window.text.load_le64(start), size)
+  var groups = [no_row, no_row], unclosed = no_row
+  scanner.begin(starts, count)
+  for place, step in plan.steps {
+    is_last = place == plan.steps.size - 1
+    if step is :skip(cells) {
+      scanner.skip_cells(text, cells, is_last)
+      continue
     }
 
-    var highs: Limb = 0
-    for row in 0..count {
-      doubts[row] |= not_digits(words[row])
-      (high, low) = limbs_of(words[row])
-      block.limbs[low_limb(column)][row] = low
-      block.limbs[high_limb(column)][row] = high
-      highs = max(highs, high)
+    has_quotes = scanner.has_next(text, '"')
+    quoted = if has_quotes { scanner.take_matching(text, "\"", every_row) } else { no_row }
+    if step is :number(column) {
+      read_number(edit block, edit scanner, text, column)
+    } else {
+      groups = read_group(edit scanner, text, plan.layout.names, quoted)
     }
 
-    block.is_used[high_limb(column)] = highs > 0
+    if has_quotes {
+      closed = scanner.take_matching(text, "\"", quoted)
+      for batch in 0..batch_count { unclosed[batch] |= quoted[batch] & ~closed[batch] }
+    }
+
+    if is_last and scanner.has_next(text, '\r') { _ = scanner.take_matching(text, "\r", every_row) }
+
+    scanner.take_byte(text, if is_last { '\n' } else { ',' })
   }
 
-  control = Name.of(layout.names.control)
-  treatment = Name.of(layout.names.treatment)
-  is_last = layout.group_cell == layout.width - 1
-  for row in 0..count {
-    (start, size) = span(window, Int(first_cells[row]) + layout.group_cell, is_last)
-    is_sure = doubts[row] == 0
-    block.masks[0][row] = -i16(is_sure & control.is_at(window, start, size))
-    block.masks[1][row] = -i16(is_sure & treatment.is_at(window, start, size))
-  }
-}
-
-// Where a cell's contents start, and their size, without quotes or the CR of a CR LF.
-inline fn span(window: Window, cell: Int, is_last: Bool) -> (Int, Int) {
-  var start = Int(window.boundaries[cell]), end = Int(window.boundaries[cell + 1]) - 1
-  if is_last and end > start and window.text[end - 1] == '\r' { end -= 1 }
-  if window.has_quotes
-      and window.text[start] == '"'
-      and end - start >= 2
-      and window.text[end - 1] == '"' {
-    start += 1
-    end -= 1
+  sure = without(scanner.finish(), unclosed)
+  var left = first_rows(count)
+  for batch in 0..batch_count {
+    for group in 0..2 {
+      members = sure[batch] & groups[group][batch]
+      left[batch] &= ~members
+      for k in 0..64 {
+        block.masks[group][64 * batch + k] = if (members >> k) & 1 == 1 { -1 } else { 0 }
+      }
+    }
   }
 
-  (start, end - start)
+  left
 }
 
-const each_byte: u64 = 0x0101_0101_0101_0101
-
-// Takes the 8 bytes at a cell's start, and gives its digits' values, padded in front with zeros. If
-// the cell is empty or longer than that, it gives bytes that aren't digits.
-inline fn digit_word(bytes: u64, size: Int) -> u64 {
-  if 1 <= size <= 8 { (bytes ^ ('0' * each_byte)) <<% (64 - 8 * size) } else { u64.max_value() }
+inline fn first_rows(count: RowCount) -> RowSet {
+  var rows = no_row
+  for batch in 0..count / 64 { rows[batch] = u64.max_value() }
+  if count % 64 > 0 { rows[count / 64] = (u64(1) << (count % 64)) - 1 }
+  rows
 }
 
-// Returns 0 if every byte is below 10.
-inline fn not_digits(word: u64) -> u64 { (word | (word +% 6 * each_byte)) & (0xf0 * each_byte) }
-
-// Joins neighboring digits into pairs, and then fours. The `min` only affects a
-// word that isn't digits, whose row is masked out.
-inline fn limbs_of(word: u64) -> (Limb, Limb) {
-  pairs = (word *% 10 +% (word >> 8)) & 0x00ff_00ff_00ff_00ff
-  fours = (pairs *% 100 +% (pairs >> 16)) & 0x0000_ffff_0000_ffff
-  (Limb(min(fours & 0xffff, 9999)), Limb(min(fours >> 32, 9999)))
+inline fn without(rows: RowSet, others: RowSet) -> RowSet {
+  var rest = rows
+  for batch in 0..batch_count { rest[batch] &= ~others[batch] }
+  rest
 }
 
-// A group's name, padded to a vector. A longer name matches nothing here.
-type Name { bytes: [u8; 32], size: Int, padding: u32 }
+// Counts are usually short, so it reads no more digits than the block's longest has.
+inline fn read_number(edit block: Block, edit scanner: Scanner, text: [u8], column: Column) {
+  (low, high) = (low_limb(Int(column)), high_limb(Int(column)))
+  (block.bounds[low], block.bounds[high]) = block.limbs.edit_two(low, high, (lows, highs) => {
+    if column.is_count and not scanner.has_more_digits<2>(text) {
+      scanner.take_number<2>(text, false, edit lows, edit highs)
+      (99, 0)
+    } else if column.is_count and not scanner.has_more_digits<4>(text) {
+      scanner.take_number<4>(text, false, edit lows, edit highs)
+      (9999, 0)
+    } else {
+      scanner.take_number<8>(text, not column.is_count, edit lows, edit highs)
+      (9999, 9999)
+    }
+  })
+}
 
-fn Name.of(text: Str) -> Name {
-  var name = Name { bytes: [0; 32], size: Int.max_value(), padding: 0 }
-  if text.size <= 32 {
-    name.bytes[..text.size].copy_from(text)
-    name.size = text.size
-    name.padding = u32.wrap(u64.max_value() <<% text.size)
+// Returns the rows that have each group's name. One name may start with the other.
+inline fn read_group(
+  edit scanner: Scanner,
+  text: [u8],
+  names: GroupNames,
+  quoted: RowSet,
+) -> [RowSet; 2] {
+  is_control_shorter = names.control.size < names.treatment.size
+  short = if is_control_shorter { names.control.bytes } else { names.treatment.bytes }
+  long = if is_control_shorter { names.treatment.bytes } else { names.control.bytes }
+
+  var has_short = candidates(short, quoted), has_long = candidates(long, quoted)
+  for at in 0..short.size by depth {
+    end = min(at + depth, short.size)
+    has_short = scanner.matching(text, short[at..end], has_short)
+    has_long = scanner.matching(text, long[at..end], has_long)
+    scanner.pass(end - at)
   }
 
-  name
+  for part in long[short.size..].chunks(depth) {
+    has_long = scanner.take_matching(text, part, has_long)
+    has_short = without(has_short, has_long)
+  }
+
+  if is_control_shorter { [has_short, has_long] } else { [has_long, has_short] }
 }
 
-inline fn Name.is_at(self, window: Window, start: Int, size: Int) -> Bool {
-  text = window.text[start..start + 32]
-  same = masks.bitmask_x32(k => text[k] == @bytes[k])
-  (size == @size) & ((same | @padding) == u32.max_value())
+const unusual = ascii_set("\"\r\n")
+
+// The rows in which finding the name's bytes would mean that the cell is that name.
+inline fn candidates(name: [u8], quoted: RowSet) -> RowSet {
+  if name.find_in(unusual) is not none {
+    no_row
+  } else if name.has(',') {
+    quoted
+  } else {
+    every_row
+  }
 }

@@ -1,6 +1,8 @@
 // Reads the input a piece at a time, and adds the pieces up on all cores.
 import cores
 import io
+import ./decode { Plan }
+import ./lines { reach }
 import ./pieces { BadLine, PieceReader, Tally }
 import ./ranges { Range }
 import ./rows { GroupNames, Layout }
@@ -18,18 +20,19 @@ pub fn add_up(path: Path?, names: GroupNames, sizes: Sizes = Sizes {}) -> Experi
   var reader = if opened is some(file) { file.reader() } else { io.stdin() }
   header = reader.read_line() else fail BadLine { line: 1, problem: :no_header }
   layout = Layout.from_header(header, names) catch problem { fail BadLine { line: 1, problem } }
+  plan = Plan.of(layout)
 
   total = if opened is some(file) and reader.size() is some(size) and size > sizes.read {
-    add_up_file(file, Range { start: reader.position(), end: size }, layout, sizes)
+    add_up_file(file, Range { start: reader.position(), end: size }, plan, sizes)
   } else {
-    add_up_stream(reader, layout, sizes.piece)
+    add_up_stream(reader, plan, sizes.piece)
   }
 
   total.experiment
 }
 
 // Each core reads its own ranges of the file, so nothing is copied from one core to another.
-fn add_up_file(file: io.File, rows: Range, layout: Layout, sizes: Sizes) -> Tally {
+fn add_up_file(file: io.File, rows: Range, plan: Plan, sizes: Sizes) -> Tally {
   cores.fold(rows.split(sizes.range), :in_order, Tally { lines: 1 }, range => {
     var reader = PieceReader.new()
     ranges.read_lines(
@@ -37,7 +40,7 @@ fn add_up_file(file: io.File, rows: Range, layout: Layout, sizes: Sizes) -> Tall
       range,
       rows.end,
       sizes.read,
-      lines => reader.add(lines, layout),
+      (buffer, size) => reader.add(buffer, size, plan),
     ) catch BadLine(bad) {
       return Outcome.refused(bad)
     }
@@ -46,13 +49,13 @@ fn add_up_file(file: io.File, rows: Range, layout: Layout, sizes: Sizes) -> Tall
   }, add_outcome)
 }
 
-fn add_up_stream(take reader: io.Reader, layout: Layout, piece_size: Size) -> Tally {
+fn add_up_stream(take reader: io.Reader, plan: Plan, piece_size: Size) -> Tally {
   (total, _) = cores.fold_stream(
     Source { reader, piece_size },
     Source.next,
     :in_order,
     Tally { lines: 1 },
-    piece => outcome_of(piece, layout),
+    piece => outcome_of(piece, plan),
     add_outcome,
   )
 
@@ -64,7 +67,7 @@ type Source { reader: io.Reader, piece_size: Size, unfinished_line: List<u8> = [
 // Returns whole lines, which come to about `piece_size` bytes, or none at the end of the input.
 fn Source.next(edit self) -> List<u8>? {
   var piece = replace(edit @unfinished_line, [])
-  piece.reserve(@piece_size + (1 << 16))
+  piece.reserve(@piece_size + (1 << 16) + reach)
   while @reader.next() is some(chunk) {
     if piece.size + chunk.size >= @piece_size and chunk.find_last('\n') is some(end) {
       piece.extend(chunk[..end + 1])
@@ -81,8 +84,12 @@ fn Source.next(edit self) -> List<u8>? {
 // A bad line's number in the whole input isn't known until the pieces before it have been added.
 type Outcome = added(Tally) | refused(BadLine)
 
-fn outcome_of(piece: [u8], layout: Layout) -> Outcome {
-  :added(pieces.add_up(piece, layout) catch bad { return :refused(bad) })
+fn outcome_of(take piece: List<u8>, plan: Plan) -> Outcome {
+  var reader = PieceReader.new()
+  size = piece.size
+  piece.grow_by(reach, 0)
+  reader.add(piece, size, plan) catch bad { return :refused(bad) }
+  :added(reader.finish())
 }
 
 fn add_outcome(edit total: Tally, take outcome: Outcome) {

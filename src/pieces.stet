@@ -1,8 +1,10 @@
 // Adds up a piece of the input that holds whole lines.
-import ./blocks { Accumulator, block_rows }
-import ./cells { Window, window_size }
-import ./decode
+import masks
+import ./blocks { Accumulator, RowCount }
+import ./decode { Plan }
+import ./lines { Starts, no_starts, reach, window_size }
 import ./rows { Layout, Problem }
+import ./scanner { Scanner }
 import ./sums { Experiment }
 
 // `line` counts from 1.
@@ -10,33 +12,41 @@ pub data BadLine { line: Int, problem: Problem }
 
 pub data Tally { experiment: Experiment = Experiment {}, lines: Size = 0 }
 
-// Fails at the first line that can't be read.
-pub fn add_up(text: [u8], layout: Layout) -> Tally {
-  var reader = PieceReader.new()
-  reader.add(text, layout)
-  reader.finish()
+// Takes a piece in one or more parts, each of which holds whole lines.
+pub type PieceReader {
+  starts: Box<Starts> = Box.of(no_starts),
+  scanner: Box<Scanner> = Box.of(Scanner.new()),
+  accumulator: Accumulator = Accumulator.new(),
+  lines: Size = 0,
+  usual_line_size: Size = 0,
 }
 
-// Takes a piece in several parts, each of which holds whole lines.
-pub type PieceReader { window: Window, accumulator: Accumulator, lines: Size }
+pub fn PieceReader.new() -> PieceReader { PieceReader {} }
 
-pub fn PieceReader.new() -> PieceReader {
-  PieceReader { window: Window.new(), accumulator: Accumulator.new(), lines: 0 }
-}
+// Adds the buffer's first `size` bytes. Fails at the first line that can't be read.
+pub fn PieceReader.add(edit self, buffer: [u8], size: Size, plan: Plan) {
+  require buffer.size >= size + reach
 
-pub fn PieceReader.add(edit self, text: [u8], layout: Layout) {
-  var rest = text
-  while not rest.is_empty() {
-    // Without an LF in reach, the next line is a very long one, or the input's last.
-    fitting = rest.first_items(window_size).find_last('\n')
-    lines = rest.first_items((fitting else rest.find_or_end('\n')) + 1)
-    if fitting is not none and layout.width <= window_size and @window.load(lines) {
-      @add_window(layout)
+  var at = 0
+  while at < size {
+    // Vectors load fastest from a multiple of 64.
+    window = at.round_down(64)
+    text = buffer[window..]
+    end = min(size - window, window_size)
+    count = lines.find(edit @starts.value, text, at - window, end, @usual_line_size)
+    if count > 0 {
+      @add_block(text, count, plan)
+      block_size = window + @starts.value[count] - at
+      @usual_line_size = block_size / count
+      at += block_size
     } else {
-      @add_line_by_line(lines, layout)
+      // Without an LF in reach, the next line is a very long one, or the input's last.
+      line = buffer[at..size].cut('\n').0
+      @parse_into(0, line, plan.layout)
+      @accumulator.flush()
+      @lines += 1
+      at += line.size + 1
     }
-
-    rest = rest[lines.size..]
   }
 }
 
@@ -44,33 +54,28 @@ pub fn PieceReader.finish(take self) -> Tally {
   Tally { lines: @lines, experiment: @accumulator.finish() }
 }
 
-fn PieceReader.add_window(edit self, layout: Layout) {
-  for first in 0..@window.line_count by block_rows {
-    count = min(block_rows, @window.line_count - first)
-    decode.fill(edit @accumulator.block, @window, first, count, layout)
-    for row in 0..count {
-      if @accumulator.block.is_empty_at(row) {
-        put_line(edit @accumulator, row, @window.line(first + row), @lines + row + 1, layout)
-      }
+fn PieceReader.add_block(edit self, text: [u8], count: RowCount, plan: Plan) {
+  require text.size >= reach
+
+  edit block = @accumulator.block.value
+  left = decode.fill(edit block, edit @scanner.value, text, @starts.value, count, plan)
+  for batch, all in left {
+    var rows = all
+    while rows != 0 {
+      row = 64 * batch + masks.first_set_bit(rows)
+      @parse_into(row, text[@starts.value[row]..@starts.value[row + 1] - 1], plan.layout)
+      rows = masks.clear_first_set_bit(rows)
     }
-
-    @accumulator.flush()
-    @lines += count
   }
-}
 
-fn PieceReader.add_line_by_line(edit self, lines: [u8], layout: Layout) {
-  for line in (lines.strip_suffix("\n") else lines).split('\n') {
-    put_line(edit @accumulator, 0, line, @lines + 1, layout)
-    @accumulator.flush()
-    @lines += 1
-  }
+  @accumulator.flush()
+  @lines += count
 }
 
 // An empty line leaves its row empty.
-fn put_line(edit accumulator: Accumulator, row: Int, line: [u8], number: Int, layout: Layout) {
+fn PieceReader.parse_into(edit self, row: Int, line: [u8], layout: Layout) {
   cells = line.strip_suffix("\r") else line
   if cells.is_empty() { return }
-  user = layout.parse_row(cells) catch problem { fail BadLine { line: number, problem } }
-  accumulator.put(row, user)
+  user = layout.parse_row(cells) catch problem { fail BadLine { line: @lines + row + 1, problem } }
+  @accumulator.put(row, user)
 }

@@ -53,14 +53,23 @@ fn plain(text: [u8], titles: [Text], names: [Text]) -> Outcome {
 }
 
 fn fast(text: [u8], titles: [Text], names: [Text]) -> Outcome {
-  layout = layout_of(titles, names)
-  experiment = add_up(text, layout).experiment catch bad { return :bad_line(bad.line) }
+  var reader = PieceReader.new()
+  reader.add(padded(text), text.size, Plan.of(layout_of(titles, names))) catch bad {
+    return :bad_line(bad.line)
+  }
+
+  experiment = reader.finish().experiment
   :sums([experiment.control, experiment.treatment].map(sums => {
     [Integer.from_int(sums.users)]
       + Column.all.map(a => sums.total(a))
       + Column.all.flat_map(a => Column.all.map(b => sums.product(a, b)))
   }))
 }
+
+// What follows the text in its buffer may look like more of it.
+const leftovers = "1,1\n\"control,1,1,1,1,1,1\n".repeat(reach / 20)
+
+fn padded(text: [u8]) -> List<u8> { concat([text, leftovers]) }
 
 fn layout_of(titles: [Text], names: [Text]) -> Layout {
   Layout.from_header(titles.join(","), GroupNames {
@@ -79,7 +88,7 @@ const usual_names: List<Text> = ["control", "treatment"]
 
 fn any_titles() -> List<Text> {
   var titles = List<Text>()
-  for title in usual_titles() + List.filled(Sim.below(3), Text("other")) {
+  for title in usual_titles() + List.filled(Sim.below(6), Text("other")) {
     titles.insert(Sim.below(titles.size + 1), title)
   }
 
@@ -88,23 +97,31 @@ fn any_titles() -> List<Text> {
 
 // One name may start with the other, and they may be too long for a vector.
 fn any_names() -> List<Text> {
-  stem = "x".repeat(sim.one_of([0, 1, 7, 31, 32]))
-  [stem + sim.one_of(["", "a"]), "{stem}b"]
+  stem = "x".repeat(sim.one_of([0, 1, 7, 15, 16, 31, 32]))
+  names = [stem + sim.one_of(["", "a"]), stem + sim.one_of(["b", "bc", "a{"b".repeat(16)}"])]
+  if Sim.below(2) == 0 { names } else { names.reversed() }
 }
 
-fn any_cell(title: Str, names: [Text]) -> Text {
-  if title == "other" { return sim.one_of(["", "ann", `"Lee, ""Ann"""`, "é"]) }
+fn any_other_cell() -> Text {
+  long = "x".repeat(Sim.below(70))
+  sim.one_of(["", "ann", `"Lee, ""Ann"""`, "é", long, "\"{long},{long}\""])
+}
+
+// The longest number in a column decides how a whole block reads it.
+fn any_cell(title: Str, names: [Text], most_digits: Int) -> Text {
+  if title == "other" { return any_other_cell() }
   sign = if title.starts_with("spend") and Sim.below(9) == 0 { "-" } else { "" }
-  digits = sim.one_of([1, 1, 2, 3, 4, 5, 6, 7, 8, 8, 8, 1 + Sim.below(18)])
+  digits = min(most_digits, sim.one_of([1, 1, 2, 3, 4, 5, 6, 7, 8, 8, 8, 1 + Sim.below(18)]))
   cell = if title == "group" { sim.one_of(names) } else { "{sign}{Sim.below(10.pow(digits))}" }
   if Sim.below(30) == 0 { "\"{cell}\"" } else { cell }
 }
 
 fn any_text(rows: Size, titles: [Text], names: [Text]) -> List<u8> {
+  most_digits = sim.one_of([2, 4, 18, 18])
   var text = ""
   for row in 0..rows {
     if row > 0 { text.add(sim.one_of(["\n", "\n", "\r\n", "\n\n", "\n\r\n"])) }
-    text.add(titles.map(title => any_cell(title, names)).join(","))
+    text.add(titles.map(title => any_cell(title, names, most_digits)).join(","))
   }
 
   if Sim.below(2) == 0 { text.add("\n") }
@@ -141,6 +158,15 @@ test "any byte, at any place in a row" {
   }
 }
 
+test "a damaged row is found at any place in a block" {
+  rows = "control,1,22,3,-4,5,6\n"
+  before = each(0, 15, 16, 63, 64, 200, 255, 256)
+  damaged =
+    each("control,-,2,3,4,5,6", "control,1,2,3,4,5", "control,1,2,,4,5,6", `"control,1,2,3,4,5,6`)
+  expect fast("{rows.repeat(before)}{damaged}\n{rows.repeat(70)}", usual_titles(), usual_names)
+    == :bad_line(before + 1)
+}
+
 test "many blocks and windows, with a line that's longer than a window" {
   titles = usual_titles() + ["other"]
   var text = ""
@@ -159,10 +185,50 @@ test "a short line under a very wide header is refused" {
   expect fast("{"\n".repeat(10_000)}a\n", titles, usual_names) == :bad_line(10_001)
 }
 
+test "a row can have more ignored cells than one step skips" {
+  others = List.filled(each(31, 32, 33, 255, 256, 600), Text("other"))
+  titles = others + usual_titles() + others
+  cells = ",".repeat(others.size)
+  text = "{cells}control,1,2,3,4,5,6{cells}\n".repeat(2)
+  expect rows_left(text, titles, usual_names) == 0
+  expect fast(text, titles, usual_names) == plain(text, titles, usual_names)
+  expect fast(
+    "{text}{each(",", "")}{cells}control,1,2,3,4,5,6{cells}{each(",", ",,")}\n",
+    titles,
+    usual_names,
+  ) == :bad_line(3)
+}
+
+test "a name can hold quotes, commas and line ends" {
+  names: List<Text> = [each("a", "", `"b"`, "b,1", "b\r", "b\nb", `b"`), "b"]
+  titles = if each(true, false) { usual_titles() } else { usual_titles().reversed() }
+  cell = each(names[0], "\"{names[0]}\"")
+  text = "{titles.map(title => if title == "group" { cell } else { "1" }).join(",")}\n"
+  expect fast(text, titles, names) == plain(text, titles, names)
+}
+
+fn rows_left(text: [u8], titles: [Text], names: [Text]) -> Int {
+  var starts = no_starts, block = blocks.Block {}, state = Scanner.new()
+  buffer = padded(text)
+  count = lines.find(edit starts, buffer, 0, text.size, 0)
+  expect starts[count] == text.size
+  decode.fill(edit block, edit state, buffer, starts, count, Plan.of(layout_of(titles, names)))
+    .sum(rows => rows.count_ones())
+}
+
 test "the vector code reads the usual rows by itself" {
   text = "control,1,2,3,4,5,99999999\ntreatment,0,0,0,0,0,0\r\n\"control\",1,2,3,4,5,\"6\"\r\n"
-  var window = Window.new(), accumulator = Accumulator.new()
-  expect window.load(text)
-  decode.fill(edit accumulator.block, window, 0, 3, layout_of(usual_titles(), usual_names))
-  for row in 0..3 { expect not accumulator.block.is_empty_at(row) }
+  expect rows_left(text, usual_titles(), usual_names) == 0
+  expect rows_left("control,-9999999,2,3,\"-4\",5,6\n", usual_titles(), usual_names) == 0
+}
+
+test "it does so in any layout" (rows: u8) {
+  (titles, names, most_digits) = (any_titles(), any_names(), sim.one_of([2, 4, 7]))
+  var text = ""
+  for _ in 0..=rows % 40 {
+    text.add(titles.map(title => any_cell(title, names, most_digits)).join(","))
+    text.add(sim.one_of(["\n", "\r\n"]))
+  }
+
+  expect rows_left(text, titles, names) == 0
 }

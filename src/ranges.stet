@@ -1,5 +1,6 @@
 // Reads a file by ranges of bytes. A line belongs to the range that it starts in.
 import io
+import ./lines { reach }
 
 pub data Range { start: Int, end: Int }
 
@@ -9,14 +10,14 @@ pub fn Range.split(self, size: Size) -> List<Range> {
   parts
 }
 
-// Passes the range's lines to `add`, about `read_size` bytes at a time. The range comes after the
-// header, so there's a byte before it.
+// Passes the range's lines to `add`, about `read_size` bytes at a time, as a buffer with room to
+// spare and the size of the lines in it. The range comes after the header, so a byte is before it.
 pub fn read_lines<E>(
   file: io.File,
   range: Range,
   file_size: Int,
   read_size: Size,
-  add: fn([u8]) fails E | io.Error,
+  add: fn([u8], Size) fails E | io.Error,
 ) {
   require range.start > 0, read_size > 0
 
@@ -24,12 +25,12 @@ pub fn read_lines<E>(
   if at == range.end { return }
 
   end = first_line_start(file, Range { start: range.end, end: file_size })
-  var buffer = List.filled(read_size, u8(0))
+  var buffer = List.filled(read_size + reach, u8(0))
   while at < end {
-    size = min(buffer.size, end - at)
+    size = min(buffer.size - reach, end - at)
     read_exactly(file, at, edit buffer[..size])
     whole = if at + size == end { size } else { (buffer[..size].find_last('\n') else -1) + 1 }
-    if whole == 0 { buffer.grow_by(buffer.size, 0) } else { add(buffer[..whole]) }
+    if whole == 0 { buffer.grow_by(size, 0) } else { add(buffer, whole) }
     at += whole
   }
 }

@@ -1,7 +1,8 @@
-import system { FakeDisk }
+import system { FakeDisk, FakeStdin }
 import ./rows { User }
 
 with Fs, Disk, FileInfo, FileControl = FakeDisk.new()
+with Stdin = FakeStdin.new("")
 
 const header =
   "group,spend_cents_before,visits_before,purchases_before,spend_cents,visits,purchases,note"
@@ -23,36 +24,53 @@ fn sample() -> (Text, Experiment) {
   (text, experiment)
 }
 
-fn add_up_saved(sizes: Sizes) -> Experiment { add_up("users.csv", GroupNames {}, sizes) }
-
-// The sample is small enough to be read as a stream, unless `read` is smaller than it.
-const cuts = [
-  Sizes { piece: 1 },
-  Sizes { piece: 10_000 },
-  Sizes {},
-  Sizes { read: 1, range: 3000 },
-  Sizes { read: 1000, range: 10_000 },
-  Sizes { read: 10_000 },
+// Where the text comes from, and how it's cut.
+const ways = [
+  (false, Sizes { piece: 1 }),
+  (false, Sizes { piece: 10_000 }),
+  (false, Sizes {}),
+  (true, Sizes { read: 1, range: 3000 }),
+  (true, Sizes { read: 1000, range: 10_000 }),
+  (true, Sizes {}),
 ]
+
+// Makes the text a file or standard input, and returns its path.
+fn provide(text: Str, is_file: Bool) -> Path? {
+  if not is_file {
+    Stdin.input = copy text.bytes
+    return none
+  }
+
+  Fs.files["users.csv"] = copy text.bytes
+  "users.csv"
+}
 
 test "the sums don't depend on where the input is cut" {
   (text, expected) = sample()
-  Fs.files["users.csv"] = copy (text + each("", "\n")).bytes
-  expect add_up_saved(each(cuts)) == expected
+  (is_file, sizes) = each(ways)
+  expect add_up(provide(text + each("", "\n"), is_file), GroupNames {}, sizes) == expected
 }
 
 test "the first bad line is named, by its number in the whole input" {
   (text, _) = sample()
-  Fs.files["users.csv"] = copy "{text}\n\nbad\n{text}".bytes
-  expect add_up_saved(each(cuts)) fails BadLine { line: 1003, problem: :wrong_width(1, 8) }
+  (is_file, sizes) = each(ways)
+  expect add_up(provide("{text}\n\nbad\n{text}", is_file), GroupNames {}, sizes) fails BadLine {
+    line: 1003,
+    problem: :wrong_width(1, 8),
+  }
 }
 
-test "a read that fails never gives the sums of part of the file" {
+test "a header alone has no users" {
+  (is_file, sizes) = each(ways)
+  expect add_up(provide(header + each("", "\n"), is_file), GroupNames {}, sizes) == Experiment {}
+}
+
+test "a read that fails never gives the sums of part of the input" {
   (text, expected) = sample()
-  Fs.files["users.csv"] = copy text.bytes
-  sizes = each(Sizes { piece: 1 }, Sizes { read: 10_000, range: 20_000 })
+  path = provide(text, each(true, false))
+  sizes = Sizes { read: 10_000, range: 20_000, piece: each(4096, 10_000) }
   simulate(() => {
-    experiment = add_up_saved(sizes) catch io.Error(_) { return }
+    experiment = add_up(path, GroupNames {}, sizes) catch io.Error(_) { return }
     expect experiment == expected
   })
 }

@@ -25,7 +25,7 @@ pub fn read_lines<E>(
   if at == range.end { return }
 
   end = first_line_start(file, Range { start: range.end, end: file_size })
-  var buffer = List.filled(read_size + reach, u8(0))
+  var buffer = List.filled(min(read_size, end - at) + reach, u8(0))
   while at < end {
     size = min(buffer.size - reach, end - at)
     read_exactly(file, at, edit buffer[..size])

@@ -36,6 +36,13 @@ expect_exit 1 "$PROGRAM" long.csv
 expect_text err 'line 300002: expected 7 cells, but found 2'
 [ ! -s out ]
 
+# So it is in a pipe, a named pipe, or a file on standard input.
+mkfifo named
+for way in 'cat long.csv | "$PROGRAM"' 'cat long.csv > named & "$PROGRAM" named' '"$PROGRAM" < long.csv'; do
+  expect_exit 1 sh -c "$way"
+  expect_text err 'line 300002: expected 7 cells, but found 2'
+done
+
 expect_exit 2 "$PROGRAM" missing
 expect_text err 'no such file or folder'
 

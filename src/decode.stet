@@ -32,7 +32,7 @@ const every_row: RowSet = [u64.max_value(); batch_count]
 const no_row: RowSet = [0; batch_count]
 
 // Fills the block from the first `count` lines, and returns those that it couldn't read.
-pub simd fn fill(
+pub fn fill(
   edit block: Block,
   edit scanner: Scanner,
   text: [u8],
@@ -69,7 +69,11 @@ pub simd fn fill(
     scanner.take_byte(text, if is_last { '\n' } else { ',' })
   }
 
-  sure = without(scanner.finish(), unclosed)
+  set_masks(edit block, groups, without(scanner.finish(), unclosed), count)
+}
+
+// Returns the rows that are in neither group.
+simd fn set_masks(edit block: Block, groups: [RowSet; 2], sure: RowSet, count: RowCount) -> RowSet {
   var left = first_rows(count)
   for batch in 0..batch_count {
     for group in 0..2 {
@@ -98,7 +102,7 @@ inline fn without(rows: RowSet, others: RowSet) -> RowSet {
 }
 
 // Counts are usually short, so it reads no more digits than the block's longest has.
-inline fn read_number(edit block: Block, edit scanner: Scanner, text: [u8], column: Column) {
+fn read_number(edit block: Block, edit scanner: Scanner, text: [u8], column: Column) {
   (low, high) = (low_limb(Int(column)), high_limb(Int(column)))
   (block.bounds[low], block.bounds[high]) = block.limbs.edit_two(low, high, (lows, highs) => {
     if column.is_count and not scanner.has_more_digits<2>(text) {
@@ -115,12 +119,7 @@ inline fn read_number(edit block: Block, edit scanner: Scanner, text: [u8], colu
 }
 
 // Returns the rows that have each group's name. One name may start with the other.
-inline fn read_group(
-  edit scanner: Scanner,
-  text: [u8],
-  names: GroupNames,
-  quoted: RowSet,
-) -> [RowSet; 2] {
+fn read_group(edit scanner: Scanner, text: [u8], names: GroupNames, quoted: RowSet) -> [RowSet; 2] {
   is_control_shorter = names.control.size < names.treatment.size
   short = if is_control_shorter { names.control.bytes } else { names.treatment.bytes }
   long = if is_control_shorter { names.treatment.bytes } else { names.control.bytes }

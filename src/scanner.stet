@@ -28,11 +28,15 @@ pub fn Scanner.new() -> Scanner { Scanner {} }
 
 // The rows after the last line read the first, so that they look usual, but never reach their end.
 pub simd fn Scanner.begin(edit self, starts: Starts, count: RowCount) {
-  for row in 0..block_rows {
-    @origins[row] = min(if row < count { starts[row] } else { starts[0] }, window_size)
-    @ends[row] = if row < count { starts[row + 1] } else { 0 }
+  // The limit only affects those rows.
+  for batch in 0..batch_count {
+    at = 64 * batch
+    for k in 0..64 { @origins[at + k] = min(starts[at + k], window_size) }
+    for k in 0..64 { @ends[at + k] = starts[at + k + 1] }
   }
 
+  first_start = @origins[0]
+  for row in count..block_rows { (@origins[row], @ends[row]) = (first_start, 0) }
   (@extra, @doubts) = (zeros, zeros)
   (@first, @last) = (0, 0)
 }

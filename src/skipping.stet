@@ -8,6 +8,7 @@ import ./lines { Offset, reach, window_size }
 
 // A vector holds the masks of 16 rows.
 const part_count = block_rows / 16
+type Part = Int where 0 <= it < part_count
 
 // A 32-bit mask for each row. They're bytes so that one store can write two rows' masks.
 type Marks = [u8; 4 * block_rows]
@@ -33,23 +34,24 @@ pub simd fn skip_cells(
   require text.size >= reach, count > 0
 
   var search = Search { to_go: [count; block_rows] }
-  var busy_parts: u32 = (1 << part_count) - 1
-  while busy_parts != 0 {
-    for part in 0..part_count {
-      if (busy_parts >> part) & 1 == 0 { continue }
-
-      // Each call gets its own copy of the loop, without the test.
-      if ends_line {
-        search.mark(text, positions, part, true)
-      } else {
-        search.mark(text, positions, part, false)
-      }
+  var busy: [Part; part_count] = [0; part_count], busy_count = part_count
+  for part in 0..part_count { busy[part] = Part(part) }
+  while busy_count > 0 {
+    // Each call of `mark` gets its own copy of the code, without the test.
+    if ends_line {
+      for part in busy[..busy_count] { search.mark(text, positions, part, true) }
+    } else {
+      for part in busy[..busy_count] { search.mark(text, positions, part, false) }
     }
 
-    for part in 0..part_count {
-      if (busy_parts >> part) & 1 == 0 { continue }
-      busy_parts ^= u32(search.advance(edit positions, ends, part) == 0) << part
+    var still_busy = 0
+    for i in 0..busy_count {
+      part = busy[i]
+      busy[still_busy] = part
+      still_busy += Int(search.advance(edit positions, ends, part) != 0)
     }
+
+    busy_count = still_busy
   }
 
   for batch in 0..block_rows / 64 { search.pass_last_comma(edit positions, 64 * batch, count) }
@@ -59,7 +61,7 @@ inline fn Search.mark(
   edit self,
   text: [u8],
   positions: [Offset; block_rows],
-  part: Int,
+  part: Part,
   ends_line: Bool,
 ) {
   for pair in 0..8 {
@@ -81,7 +83,7 @@ inline fn Search.advance(
   edit self,
   edit positions: [Offset; block_rows],
   ends: [u16; block_rows],
-  part: Int,
+  part: Part,
 ) -> u16 {
   at = 16 * part
   var inside = [u32(0); 16], commas = [u32(0); 16], found = [u32(0); 16]

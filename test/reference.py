@@ -2,6 +2,7 @@
 """Compares the built program with a plain Python version, on a small input and a large one."""
 import csv
 import os
+import random
 import re
 import subprocess
 import sys
@@ -30,9 +31,10 @@ def parse(text):
     return [{"group": row["group"], "user": 1} | {c: int(row[c]) for c in COLUMNS} for row in rows]
 
 
-def run(pieces):
+def run(pieces, *arguments):
     """Returns the cells of each line of the readout, by the first of them."""
-    program = subprocess.Popen([os.environ["PROGRAM"]], stdin=subprocess.PIPE, stdout=subprocess.PIPE)
+    command = [os.environ["PROGRAM"], *arguments]
+    program = subprocess.Popen(command, stdin=subprocess.PIPE, stdout=subprocess.PIPE)
     for piece in pieces:
         program.stdin.write(piece)
     lines = program.communicate()[0].decode().splitlines()
@@ -115,3 +117,23 @@ check_estimates(readout, parse(text))
 text = generate(9998) + b"x,control,1,1,-5,1,1,-999\ny,treatment,1,1,100000000,1,1,9223372036854775807\n"
 header, rows = text.split(b"\n", 1)
 check_totals(run([header + b"\n"] + [rows] * 1000), parse(text), 1000)
+
+# An export with every kind of cell that the vector lanes read, and unused ones around them.
+rng = random.Random(1)
+lines = [",".join(["id", "country", "group"] + EARLIER + ["device"] + COLUMNS[3:] + ["note"])]
+for user in range(20_000):
+    def number(column):
+        digits = rng.randint(1, 7 if "spend" in column else 1 + user // 2500)
+        sign = "-" if "spend" in column and rng.random() < 0.1 else ""
+        return rng.choice(["{}{}"] * 20 + ['"{}{}"']).format(sign, rng.randrange(10**digits))
+
+    country = rng.choice(["US", '"Korea, Republic of"'])
+    cells = [f"{user:032x}", country, rng.choice(GROUPS)] + [number(c) for c in EARLIER]
+    cells += ["tablet"] + [number(c) for c in COLUMNS[3:]] + ["n" * rng.randrange(100)]
+    lines.append(",".join(cells))
+text = "".join(line + rng.choice(["\n", "\r\n"]) for line in lines).encode()
+header, rows = text.split(b"\n", 1)
+check_totals(run([header + b"\n"] + [rows] * 10), parse(text), 10)
+with open("export.csv", "wb") as file:
+    file.write(header + b"\n" + rows * 10)
+check_totals(run([], "export.csv"), parse(text), 10)

@@ -30,8 +30,14 @@ pub fn read_lines<E>(
     size = min(buffer.size - reach, end - at)
     read_exactly(file, at, edit buffer[..size])
     whole = if at + size == end { size } else { (buffer[..size].find_last('\n') else -1) + 1 }
-    if whole == 0 { buffer.grow_by(size, 0) } else { add(buffer, whole) }
-    at += whole
+    if whole > 0 {
+      add(buffer, whole)
+      at += whole
+    } else {
+      // Make room for this long line, and read it again.
+      line_end = first_line_start(file, Range { start: at + size + 1, end })
+      buffer.grow_to(line_end - at + reach, 0)
+    }
   }
 }
 

@@ -83,8 +83,23 @@ and raise `--confidence` if you'll act on repeated looks. With very skewed spend
 split they can be too narrow: with some 50 buyers in the smaller group of a 90:10 split, a 95%
 interval missed 9% of the time.
 
-Rows are parsed and summed in vector lanes, on all cores. On four cores, 30 million users (1 GB) took
-0.3 s and 6 MB of memory, where parsing and adding a row at a time on one core took 16 s.
+## Speed
+Rows are parsed 64 at a time, with a row in each byte of a vector, and summed in vector lanes, on all
+cores. These times are for 30 million users, on four cores with AVX-512, with the file in the cache:
+
+| Export | As a file | Through a pipe |
+|-|-|-|
+| the seven columns (0.7 GB) | 0.11 s | 0.37 s |
+| with an id, a date, a device and a country (2.4 GB) | 0.24 s | 1.3 s |
+
+The pipe itself is the limit there, so name the file if you can. A run takes under 4 MB of memory,
+unless its lines are very long. A row is read by itself, tens of times more slowly, if it has a
+number of more than eight characters, or a `+`.
+
+To time it:
+
+    python3 bench/exports.py tmp
+    python3 bench/compare.py tmp tmp/main
 
 ## What's proved, and what's tested
 **Proved,** for any group sizes, intervals and criteria:
@@ -97,6 +112,8 @@ Rows are parsed and summed in vector lanes, on all cores. On four cores, 30 mill
 **Only tested:**
 - User counts, totals, squares and cross products match a plain version exactly, on generated and
   damaged rows. The built program's counts and totals match Python's on ten million users.
+- However a file or a pipe is cut up among the cores, each line is read once, and a failed read gives
+  no readout.
 - The estimates agree with a separate Python version, and in simulated experiments the intervals
   hold the true lift about as often as they should.
 - Reading the options, handing the sizes and intervals to the decision, and printing the readout.

@@ -1,4 +1,5 @@
 // The input's format: a CSV header, and then one line for each user.
+import ./format
 
 pub type Group = control | treatment
 
@@ -19,6 +20,11 @@ pub data User { group: Group, values: [Int; column_count] }
 
 // What the input calls the two groups.
 pub data GroupNames { control: Text = "control", treatment: Text = "treatment" }
+  where control != treatment
+
+pub fn GroupNames.of(self, group: Group) -> Str {
+  if group == :control { @control } else { @treatment }
+}
 
 pub type Problem =
   | no_header
@@ -52,8 +58,23 @@ pub type Layout {
   pub readonly group_cell: Size,
   pub readonly value_cells: [Size; column_count],
 }
+  // Each has a cell of its own.
+  claim @group_cell < @width
+  claim every a in 0..column_count {
+    @value_cells[a] < @width
+      and @value_cells[a] != @group_cell
+      and every b in 0..a { @value_cells[a] != @value_cells[b] }
+  }
 
 pub fn Layout.from_header(line: [u8], names: GroupNames) -> Layout {
+  spec header = format.cells(line.strip_prefix("\u{feff}") else line)
+  claim if succeeds {
+    result.names == names
+      and result.width == header.size
+      and header[result.group_cell] == "group".bytes
+      and every column: Column { header[result.value_cells[Int(column)]] == column.name.bytes }
+  }
+
   // A file whose lines end with CR alone would pass for a long header and no users.
   if line.has('\r') { fail Problem.carriage_return }
 
@@ -65,6 +86,8 @@ pub fn Layout.from_header(line: [u8], names: GroupNames) -> Layout {
 }
 
 fn find_title(titles: [[u8]], name: Str) -> Size {
+  claim if succeeds { result < titles.size and titles[result] == name.bytes }
+
   at = titles.find_where(title => title == name.bytes) else fail Problem.missing_column(name)
   if titles.count(title => title == name.bytes) > 1 { fail Problem.repeated_column(name) }
   at
@@ -72,6 +95,11 @@ fn find_title(titles: [[u8]], name: Str) -> Size {
 
 // Reads one line, without its ending.
 pub fn Layout.parse_row(self, line: [u8]) -> User {
+  claim if succeeds { format.spells(line, self, result) }
+  claim every user: User {
+    if format.spells(line, self, user) { succeeds and result == user }
+  }
+
   cells = split_cells(line)
   if cells.size != @width { fail Problem.wrong_width(cells.size, @width) }
   group = @group_named(cells[@group_cell]) else fail Problem.unknown_group(@names)
@@ -93,8 +121,18 @@ fn Layout.group_named(self, name: [u8]) -> Group? {
 
 // Splits a line at the commas that aren't in quotes, and takes the quotes off each cell.
 fn split_cells(line: [u8]) -> List<[u8]> {
+  claim fails == format.is_in_quotes(line)
+  claim if succeeds { result == format.cells(line) }
+
   var cells = List<[u8]>(), start = 0, is_quoted = false
   for at, byte in line {
+    invariant 0 <= start <= at, is_quoted == format.is_in_quotes(line[..at])
+    invariant format.raw_cells(line[..at]).size == cells.size + 1
+    invariant format.raw_cells(line[..at])[cells.size] == line[start..at]
+    invariant every i in 0..cells.size {
+      cells[i] == format.without_quotes(format.raw_cells(line[..at])[i])
+    }
+
     if byte == '"' { is_quoted = not is_quoted }
     if byte == ',' and not is_quoted {
       cells.push(unquoted(line[start..at]))
@@ -107,4 +145,8 @@ fn split_cells(line: [u8]) -> List<[u8]> {
   cells
 }
 
-fn unquoted(cell: [u8]) -> [u8] { cell.strip_prefix("\"")?.strip_suffix("\"") else cell }
+fn unquoted(cell: [u8]) -> [u8] {
+  claim result == format.without_quotes(cell)
+
+  cell.strip_prefix("\"")?.strip_suffix("\"") else cell
+}

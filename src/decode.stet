@@ -41,10 +41,13 @@ pub fn fill(
   plan: Plan,
 ) -> RowSet {
   require text.size >= reach
+  proved require every row in 0..=count { starts[row] <= lines.window_size }
 
   var groups = [no_row, no_row], unclosed = no_row
   scanner.begin(starts, count)
   for place, step in plan.steps {
+    invariant scanner.shows(text)
+
     is_last = place == plan.steps.size - 1
     if step is :skip(cells) {
       scanner.skip_cells(text, cells, is_last)
@@ -103,6 +106,9 @@ inline fn without(rows: RowSet, others: RowSet) -> RowSet {
 
 // Counts are usually short, so it reads no more digits than the block's longest has.
 fn read_number(edit block: Block, edit scanner: Scanner, text: [u8], column: Column) {
+  proved require scanner.shows(text)
+  claim scanner.shows(text)
+
   (low, high) = (low_limb(Int(column)), high_limb(Int(column)))
   (block.bounds[low], block.bounds[high]) = block.limbs.edit_two(low, high, (lows, highs) => {
     if column.is_count and not scanner.has_more_digits<2>(text) {
@@ -120,6 +126,9 @@ fn read_number(edit block: Block, edit scanner: Scanner, text: [u8], column: Col
 
 // Returns the rows that have each group's name. One name may start with the other.
 fn read_group(edit scanner: Scanner, text: [u8], names: GroupNames, quoted: RowSet) -> [RowSet; 2] {
+  proved require scanner.shows(text)
+  claim scanner.shows(text)
+
   is_control_shorter = names.control.size < names.treatment.size
   short = if is_control_shorter { names.control.bytes } else { names.treatment.bytes }
   long = if is_control_shorter { names.treatment.bytes } else { names.control.bytes }

@@ -56,6 +56,7 @@ pub fn PieceReader.finish(take self) -> Tally {
 
 fn PieceReader.add_block(edit self, text: [u8], count: RowCount, plan: Plan) {
   require text.size >= reach
+  proved require every row in 0..=count { @starts.value[row] <= window_size }
 
   edit block = @accumulator.block.value
   left = decode.fill(edit block, edit @scanner.value, text, @starts.value, count, plan)

@@ -15,11 +15,12 @@ pub type Limbs = [Limb; block_rows]
 pub type Small = i32 where -99_999_999 <= it <= 99_999_999
 pub type RowCount = Int where 0 <= it <= block_rows
 pub type Mask = i16 where -1 <= it <= 0
+pub type ColumnIndex = Int where 0 <= it < column_count
 
 // Where a block keeps each column's limbs. After them comes a column of ones, whose products are
 // the totals and the number of users.
-pub fn low_limb(column: Int) -> Int { 2 * column }
-pub fn high_limb(column: Int) -> Int { 2 * column + 1 }
+pub fn low_limb(column: ColumnIndex) -> Int { 2 * column }
+pub fn high_limb(column: ColumnIndex) -> Int { 2 * column + 1 }
 const ones = 2 * column_count
 const limb_count = ones + 1
 type LimbIndex = Int where 0 <= it < limb_count
@@ -31,6 +32,32 @@ pub data Block {
   limbs: [Limbs; limb_count] = [[1; block_rows]; limb_count],
   bounds: [Bound; limb_count] = [1; limb_count],
   masks: [[Mask; block_rows]; 2] = [[0; block_rows]; 2],
+}
+
+pub spec fn Block.limb(self, limb: Int, row: Int) -> Int {
+  require 0 <= limb < limb_count, 0 <= row < block_rows
+
+  if @bounds[limb] == 0 { 0 } else { @limbs[limb][row] }
+}
+
+pub spec fn Block.value(self, column: Int, row: Int) -> Int {
+  require 0 <= column < column_count, 0 <= row < block_rows
+
+  @limb(low_limb(column), row) + limb_base * @limb(high_limb(column), row)
+}
+
+pub spec fn Block.is_bounded(self, limb: Int, row: Int) -> Bool {
+  require 0 <= limb < limb_count, 0 <= row < block_rows
+
+  -@bounds[limb] <= @limb(limb, row) <= @bounds[limb]
+}
+
+// Whether the blocks only differ in this column's limbs and bounds.
+pub spec fn Block.differs_only_in(self, other: Block, column: Int) -> Bool {
+  @masks == other.masks and every limb in 0..limb_count {
+    limb / 2 == column
+      or (@limbs[limb] == other.limbs[limb] and @bounds[limb] == other.bounds[limb])
+  }
 }
 
 fn Block.set(edit self, row: Int, limb: Int, value: Limb) {

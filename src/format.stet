@@ -35,3 +35,7 @@ pub spec fn spells(line: [u8], layout: Layout, user: User) -> Bool {
         and not (column.is_count and user.values[Int(column)] < 0)
     }
 }
+
+pub spec fn without_cr(line: [u8]) -> [u8] {
+  if line.size > 0 and line[line.size - 1] == '\r' { line[..line.size - 1] } else { line }
+}

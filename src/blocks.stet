@@ -52,6 +52,40 @@ pub spec fn Block.is_bounded(self, limb: Int, row: Int) -> Bool {
   -@bounds[limb] <= @limb(limb, row) <= @bounds[limb]
 }
 
+pub spec fn Block.is_in(self, group: Int, row: Int) -> Bool {
+  0 <= group < 2 and 0 <= row < block_rows and @masks[group][row] != 0
+}
+
+// The user that a row holds.
+pub spec fn Block.user(self, row: Int) -> User? {
+  if not @is_in(0, row) and not @is_in(1, row) { return none }
+  User {
+    group: if @is_in(0, row) { :control } else { :treatment },
+    values: [
+      @value(0, row),
+      @value(1, row),
+      @value(2, row),
+      @value(3, row),
+      @value(4, row),
+      @value(5, row),
+    ],
+  }
+}
+
+pub spec fn Block.has_ones(self) -> Bool {
+  @bounds[ones] == 1 and every row in 0..block_rows { @limbs[ones][row] == 1 }
+}
+
+// What adding it up relies on.
+pub spec fn Block.is_sound(self) -> Bool {
+  @has_ones() and every row in 0..block_rows {
+    not (@is_in(0, row) and @is_in(1, row))
+      and if @is_in(0, row) or @is_in(1, row) {
+        every limb in 0..limb_count { @is_bounded(limb, row) }
+      }
+  }
+}
+
 // Whether the blocks only differ in this column's limbs and bounds.
 pub spec fn Block.differs_only_in(self, other: Block, column: Int) -> Bool {
   @masks == other.masks and every limb in 0..limb_count {
@@ -96,6 +130,8 @@ pub fn Accumulator.new() -> Accumulator { Accumulator {} }
 
 // Puts a user in an empty row of the block. One whose numbers are too large for it is added now.
 pub fn Accumulator.put(edit self, row: Int, user: User) {
+  claim if (old @block.value).has_ones() { @block.value.has_ones() }
+
   for column, value in user.values {
     small = Small.of(value) else return @large_users.add(user)
     @block.set(row, low_limb(column), Limb(small % limb_base))
@@ -107,6 +143,8 @@ pub fn Accumulator.put(edit self, row: Int, user: User) {
 
 // Adds up the block, and leaves it empty.
 pub fn Accumulator.flush(edit self) {
+  claim if (old @block.value).has_ones() { @block.value.has_ones() }
+
   @blocks += 1
   add_products(edit @products.value, @block.value)
   @block.masks = [[0; block_rows]; 2]

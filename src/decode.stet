@@ -1,10 +1,12 @@
 // Turns a block of lines into limbs. It only reads the usual kind of row, and leaves any other in
 // neither group, for the row parser to read or refuse.
-import ./blocks { Block, RowCount, block_rows, high_limb, low_limb }
-import ./lines { Starts, reach }
+import ./blocks { Block, Mask, RowCount, block_rows, high_limb, low_limb }
+import ./format { cells, is_in_quotes, raw_cells }
+import ./lines { Starts, is_line, line_at, reach }
 import ./planes { batch_count, depth }
-import ./rows { Column, Group, GroupNames, Layout }
+import ./rows { Column, Group, GroupNames, Layout, column_count }
 import ./scanner { RowSet, Scanner, has_row }
+import ./skipping
 
 part proofs/decode
 
@@ -12,10 +14,15 @@ part proofs/decode
 type Step = skip(u8) | group | number(Column)
 
 pub type Plan { pub readonly layout: Layout, steps: List<Step> }
+  claim covers(@steps, @layout, @layout.width)
 
 pub fn Plan.of(layout: Layout) -> Plan {
+  claim result.layout == layout
+
   var steps = List<Step>()
   for cell in 0..layout.width {
+    invariant covers(steps, layout, cell)
+
     if cell == layout.group_cell {
       steps.push(:group)
     } else if layout.value_cells.find(cell) is some(index) {
@@ -43,30 +50,84 @@ pub fn fill(
   plan: Plan,
 ) -> RowSet {
   require text.size >= reach
+  proved require lines.are_lines(text, starts, count), block.has_ones()
   proved require every row in 0..=count { starts[row] <= lines.window_size }
+  claim block.is_sound()
+
+  // A row that it reads has the group and the numbers that the format gives its line.
+  claim every row in 0..block_rows {
+    if block.user(row) is some(user) {
+      row < count and format.spells(line_at(text, starts[row], starts[row + 1]), plan.layout, user)
+    }
+  }
+
+  // Each line is either read or returned.
+  claim every row in 0..block_rows {
+    has_row(result, row) == (row < count and block.user(row) is none)
+  }
 
   var groups = [no_row, no_row], unclosed = no_row
   scanner.begin(starts, count)
+  spec job = Job { text, starts, count, layout: plan.layout }
+  proof job.begins(Progress { block, scanner, groups, unclosed })
   for place, step in plan.steps {
-    invariant scanner.shows(text)
+    invariant job.has_read(
+      Progress { block, scanner, groups, unclosed },
+      cells_in(plan.steps[..place]),
+    )
 
+    spec before = Progress { block, scanner, groups, unclosed }
+    spec cell = cells_in(plan.steps[..place])
     is_last = place == plan.steps.size - 1
-    if step is :skip(cells) {
-      scanner.skip_cells(text, cells, is_last)
+    proof only_the_last_step_ends(plan, place)
+    if step is :skip(cell_count) {
+      scanner.skip_cells(text, cell_count, is_last)
+      proof job.skips(before, Progress { block, scanner, groups, unclosed }, cell, cell_count)
       continue
     }
 
     quoted = open_cell(edit scanner, text)
+    spec opened = scanner
     if step is :number(column) {
       read_number(edit block, edit scanner, text, column)
     } else {
       groups = read_group(edit scanner, text, plan.layout.names, quoted else no_row)
     }
 
+    spec inside = scanner
     close_cell(edit scanner, text, quoted, is_last, edit unclosed)
+    spec after = Progress { block, scanner, groups, unclosed }
+    prove every row in 0..block_rows {
+      if job.is_going(after, cell + 1, row) { job.has_read_row(after, cell + 1, row) }
+    } by {
+      if job.is_going(after, cell + 1, row) {
+        prove job.is_going(before, cell, row)
+        job.takes_cell(
+          row,
+          cell,
+          before.scanner.at(row),
+          opened.at(row),
+          inside.at(row),
+          scanner.at(row),
+          has_row(quoted else no_row, row),
+        )
+      }
+    }
   }
 
-  set_masks(edit block, groups, without(scanner.finish(), unclosed), count)
+  spec last = Progress { block, scanner, groups, unclosed }
+  prove job.has_read(last, plan.layout.width)
+  sure = without(scanner.finish(), unclosed)
+  left = set_masks(edit block, groups, sure, count)
+  prove every row in 0..block_rows {
+    if block.is_in(0, row) or block.is_in(1, row) {
+      job.is_going(last, plan.layout.width, row) and job.is_whole_row(block, row)
+    }
+  } by {
+    if block.is_in(0, row) or block.is_in(1, row) { job.ends(last, block, row) }
+  }
+
+  left
 }
 
 // Takes the quotes that cells open with, and returns those rows, or none if no row has one.
@@ -117,21 +178,37 @@ inline fn close_cell(
 
 // Returns the rows that are in neither group.
 simd fn set_masks(edit block: Block, groups: [RowSet; 2], sure: RowSet, count: RowCount) -> RowSet {
-  var left = first_rows(count)
-  for batch in 0..batch_count {
-    for group in 0..2 {
-      members = sure[batch] & groups[group][batch]
-      left[batch] &= ~members
-      for k in 0..64 {
-        block.masks[group][64 * batch + k] = if (members >> k) & 1 == 1 { -1 } else { 0 }
-      }
-    }
+  claim block.limbs == old block.limbs, block.bounds == old block.bounds
+  claim every row in 0..block_rows {
+    block.is_in(0, row) == (has_row(sure, row) and has_row(groups[0], row))
+      and block.is_in(1, row) == (has_row(sure, row) and has_row(groups[1], row))
+      and has_row(result, row)
+        == (row < count and not block.is_in(0, row) and not block.is_in(1, row))
   }
 
-  left
+  control = both(sure, groups[0])
+  treatment = both(sure, groups[1])
+  spread(edit block.masks[0], control)
+  spread(edit block.masks[1], treatment)
+  without(first_rows(count), either(control, treatment))
+}
+
+inline fn spread(edit mask: [Mask; block_rows], rows: RowSet) {
+  claim every row in 0..block_rows { (mask[row] != 0) == has_row(rows, row) }
+
+  for batch in 0..batch_count {
+    invariant every row in 0..64 * batch { (mask[row] != 0) == has_row(rows, row) }
+
+    members = rows[batch]
+    for k in 0..64 {
+      mask[64 * batch + k] = if (members >> k) & 1 == 1 { -1 } else { 0 }
+    }
+  }
 }
 
 inline fn first_rows(count: RowCount) -> RowSet {
+  claim every row in 0..block_rows { has_row(result, row) == (row < count) }
+
   var rows = no_row
   for batch in 0..count / 64 { rows[batch] = u64.max_value() }
   if count % 64 > 0 { rows[count / 64] = (u64(1) << (count % 64)) - 1 }
@@ -146,6 +223,16 @@ inline fn without(rows: RowSet, others: RowSet) -> RowSet {
   var rest = rows
   for batch in 0..batch_count { rest[batch] &= ~others[batch] }
   rest
+}
+
+inline fn both(rows: RowSet, others: RowSet) -> RowSet {
+  claim every row in 0..block_rows {
+    has_row(result, row) == (has_row(rows, row) and has_row(others, row))
+  }
+
+  var common = rows
+  for batch in 0..batch_count { common[batch] &= others[batch] }
+  common
 }
 
 inline fn either(rows: RowSet, others: RowSet) -> RowSet {

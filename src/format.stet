@@ -39,3 +39,19 @@ pub spec fn spells(line: [u8], layout: Layout, user: User) -> Bool {
 pub spec fn without_cr(line: [u8]) -> [u8] {
   if line.size > 0 and line[line.size - 1] == '\r' { line[..line.size - 1] } else { line }
 }
+
+// A line's cells are those before any comma that isn't in quotes, and then those after it.
+pub proof fn cells_join(left: [u8], right: [u8]) {
+  require not is_in_quotes(left)
+  decreases right.size
+  claim is_in_quotes(left + [','] + right) == is_in_quotes(right)
+  claim raw_cells(left + [','] + right) == raw_cells(left) + raw_cells(right)
+
+  whole = left + [','] + right
+  if right.size > 0 {
+    cells_join(left, right[..right.size - 1])
+    prove whole[..whole.size - 1] == left + [','] + right[..right.size - 1]
+  } else {
+    prove whole[..whole.size - 1] == left
+  }
+}

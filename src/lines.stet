@@ -1,6 +1,7 @@
 // Finds where the next block's lines start, 64 bytes at a time.
 import masks
 import ./blocks { RowCount, block_rows }
+import ./format
 
 pub const window_size = 1 << 15
 
@@ -22,6 +23,11 @@ pub spec fn is_line(text: [u8], start: Int, end: Int) -> Bool {
 
 pub spec fn are_lines(text: [u8], starts: Starts, count: Int) -> Bool {
   0 <= count < starts.size and every row in 0..count { is_line(text, starts[row], starts[row + 1]) }
+}
+
+// That line without its LF or CR LF.
+pub spec fn line_at(text: [u8], start: Int, end: Int) -> [u8] {
+  if 0 <= start < end <= text.size { format.without_cr(text[start..end - 1]) } else { [] }
 }
 
 spec fn has_no_lf(text: [u8], from: Int, to: Int) -> Bool {

@@ -20,6 +20,7 @@ pub type PieceReader {
   lines: Size = 0,
   usual_line_size: Size = 0,
 }
+  claim @accumulator.block.value.has_ones()
 
 pub fn PieceReader.new() -> PieceReader { PieceReader {} }
 
@@ -56,6 +57,7 @@ pub fn PieceReader.finish(take self) -> Tally {
 
 fn PieceReader.add_block(edit self, text: [u8], count: RowCount, plan: Plan) {
   require text.size >= reach
+  proved require lines.are_lines(text, @starts.value, count)
   proved require every row in 0..=count { @starts.value[row] <= window_size }
 
   edit block = @accumulator.block.value

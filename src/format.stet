@@ -1,5 +1,9 @@
-// The plain version that the claims go by: what a line of the input means. None of it is compiled.
+// The plain version that the claims go by: what the input means, a line at a time. None of it is
+// compiled.
 import ./rows { Column, Layout, User }
+import ./sums { Experiment, Figure }
+
+part proofs/format
 
 // Whether the byte after these is in quotes.
 pub spec fn is_in_quotes(bytes: [u8]) -> Bool { bytes.count(byte => byte == '"') % 2 == 1 }
@@ -40,18 +44,74 @@ pub spec fn without_cr(line: [u8]) -> [u8] {
   if line.size > 0 and line[line.size - 1] == '\r' { line[..line.size - 1] } else { line }
 }
 
-// A line's cells are those before any comma that isn't in quotes, and then those after it.
-pub proof fn cells_join(left: [u8], right: [u8]) {
-  require not is_in_quotes(left)
-  decreases right.size
-  claim is_in_quotes(left + [','] + right) == is_in_quotes(right)
-  claim raw_cells(left + [','] + right) == raw_cells(left) + raw_cells(right)
+// The text's lines, without their endings. The last one needn't have any.
+pub spec fn lines_of(text: [u8]) -> [[u8]] {
+  if text.size == 0 { return [] }
+  body = if text[text.size - 1] == '\n' { text[..text.size - 1] } else { text }
+  body.parts('\n').map(line => without_cr(line))
+}
 
-  whole = left + [','] + right
-  if right.size > 0 {
-    cells_join(left, right[..right.size - 1])
-    prove whole[..whole.size - 1] == left + [','] + right[..right.size - 1]
-  } else {
-    prove whole[..whole.size - 1] == left
+// The user whose row this line is, if any.
+pub spec fn user_in(line: [u8], layout: Layout) -> User? {
+  opaque
+
+  claim if result is some(user) { spells(line, layout, user) }
+  claim every user: User {
+    if spells(line, layout, user) { result == user }
   }
+
+  found = cells(line)
+  if found.size != layout.width { return none }
+  at = layout.value_cells
+  user = User {
+    group: if found[layout.group_cell] == layout.names.control.bytes {
+      :control
+    } else {
+      :treatment
+    },
+    values: [
+      number(found[at[0]]),
+      number(found[at[1]]),
+      number(found[at[2]]),
+      number(found[at[3]]),
+      number(found[at[4]]),
+      number(found[at[5]]),
+    ],
+  }
+
+  if spells(line, layout, user) { user } else { none }
+}
+
+spec fn number(cell: [u8]) -> Int {
+  (parsed_int(cell) else 0).clamp(Int.min_value(), Int.max_value())
+}
+
+pub spec fn is_readable(line: [u8], layout: Layout) -> Bool {
+  line.size == 0 or user_in(line, layout) is not none
+}
+
+pub spec fn are_readable(lines: [[u8]], layout: Layout) -> Bool {
+  every line in lines { is_readable(line, layout) }
+}
+
+pub spec fn is_first_bad_line(lines: [[u8]], index: Int, layout: Layout) -> Bool {
+  0 <= index < lines.size
+    and are_readable(lines[..index], layout)
+    and not is_readable(lines[index], layout)
+}
+
+// What adding up the lines' users one by one gives.
+pub spec fn total(lines: [[u8]], layout: Layout, figure: Figure) -> Int {
+  lines.sum(line => figure.term(user_in(line, layout)))
+}
+
+// Whether every line can be read, and the experiment has exactly their users.
+pub spec fn adds_up_to(lines: [[u8]], layout: Layout, experiment: Experiment) -> Bool {
+  are_readable(lines, layout)
+    and every figure: Figure { experiment.value(figure) == total(lines, layout, figure) }
+}
+
+// Whether the text can be cut here without cutting a line in two.
+pub spec fn is_between_lines(text: [u8], at: Int) -> Bool {
+  0 <= at <= text.size and (at == 0 or at == text.size or text[at - 1] == '\n')
 }

@@ -30,6 +30,12 @@ pub spec fn line_at(text: [u8], start: Int, end: Int) -> [u8] {
   if 0 <= start < end <= text.size { format.without_cr(text[start..end - 1]) } else { [] }
 }
 
+pub spec fn listed(text: [u8], starts: Starts, count: Int) -> [[u8]] {
+  require count < starts.size
+
+  range_list(0, count).map(row => line_at(text, starts[row], starts[row + 1]))
+}
+
 spec fn has_no_lf(text: [u8], from: Int, to: Int) -> Bool {
   every at in from..to { text.get(at) != '\n' }
 }
@@ -119,4 +125,20 @@ proof fn one_bit_fewer(mask: u64) {
   claim (mask == 0) == (mask.count_ones() == 0) by bits
   claim masks.clear_first_set_bit(mask).count_ones() == max(mask.count_ones() - 1, 0) by bits
   claim mask.trailing_zeros() == masks.first_set_bit(mask)
+}
+
+pub proof fn listed_lines_are_the_texts(text: [u8], starts: Starts, count: Int) {
+  require are_lines(text, starts, count), starts[0] <= text.size
+  decreases count
+  claim starts[0] <= starts[count] <= text.size
+  claim format.lines_of(text[starts[0]..starts[count]]) == listed(text, starts, count)
+
+  if count > 0 {
+    (start, end) = (Int(starts[count - 1]), Int(starts[count]))
+    listed_lines_are_the_texts(text, starts, count - 1)
+    prove is_line(text, start, end)
+    if count > 1 { prove is_line(text, starts[count - 2], start) }
+    format.lines_join(text, starts[0], start, end)
+    format.one_line(text, start, end - 1, end)
+  }
 }

@@ -2,10 +2,11 @@
 import cores
 import io
 import ./decode { Plan }
+import ./format { is_first_bad_line, lines_of }
 import ./pieces { BadLine, PieceReader, Tally }
-import ./ranges { Range }
+import ./ranges { Cursor, Range, is_input, line_start }
 import ./rows { GroupNames, Layout }
-import ./stream { Source }
+import ./stream { Piece, Source }
 import ./sums { Experiment }
 
 // How many bytes a core takes at once.
@@ -38,15 +39,7 @@ fn add_up_file(file: io.File, rows: Range, plan: Plan, sizes: Sizes) -> Tally {
     rows.split(sizes.range),
     :in_order,
     Tally { lines: 1 },
-    range => outcome_of((edit reader) => {
-      ranges.read_lines(
-        file,
-        range,
-        rows.end,
-        sizes.read,
-        (buffer, size) => reader.add(buffer, size, plan),
-      )
-    }),
+    range => add_up_range(file, range, rows.end, sizes.read, plan),
     add_outcome,
   )
 }
@@ -58,7 +51,7 @@ fn add_up_stream(take source: Source, file: io.File?, plan: Plan) -> Tally {
     (edit state) => state.next(file),
     :in_order,
     Tally { lines: 1 },
-    piece => outcome_of((edit reader) => reader.add(piece.buffer, piece.size, plan)),
+    piece => add_up_piece(piece, plan),
     add_outcome,
   )
 
@@ -68,9 +61,77 @@ fn add_up_stream(take source: Source, file: io.File?, plan: Plan) -> Tally {
 // A bad line's number in the whole input isn't known until the pieces before it have been added.
 type Outcome = added(Tally) | refused(BadLine)
 
-fn outcome_of(add_lines: fn(edit PieceReader) fails BadLine | io.Error) -> Outcome {
+spec fn Outcome.is_of(self, lines: [[u8]], layout: Layout) -> Bool {
+  match self {
+    :added(tally) => tally.is_of(lines, layout)
+    :refused(bad) => is_first_bad_line(lines, bad.line - 1, layout)
+  }
+}
+
+// The lines that start in the range.
+spec fn lines_in(text: [u8], range: Range) -> [[u8]] {
+  if not 0 < range.start <= range.end <= text.size { return [] }
+  lines_of(
+    text[
+      line_start(text, range.start)..max(line_start(text, range.start), line_start(text, range.end))
+    ]
+  )
+}
+
+fn add_up_range(
+  file: io.File,
+  range: Range,
+  file_size: Size,
+  read_size: Size,
+  plan: Plan,
+) -> Outcome {
+  claim never uses files except [files.read]
+  claim every contents: List<u8> {
+    if succeeds and is_input(file, file_size, contents) {
+      result.is_of(lines_in(contents[..file_size], range), plan.layout)
+    }
+  }
+
+  var cursor = Cursor.of(file, range, file_size, read_size), reader = PieceReader.new()
+  spec (start, end) = (cursor.at, cursor.end)
+  while cursor.at < cursor.end {
+    invariant start <= cursor.at, cursor.end == end, reader.has_added(reader.added, plan.layout)
+    invariant every contents: List<u8> {
+      if is_input(file, file_size, contents) {
+        reader.added == lines_of(contents[start..cursor.at])
+          and (cursor.at == start or cursor.at == end or contents[cursor.at - 1] == '\n')
+      }
+    }
+
+    spec (from, earlier) = (cursor.at, reader.added)
+    size = cursor.next(file)
+    prove every contents: List<u8> {
+      if is_input(file, file_size, contents) {
+        lines_of(contents[start..cursor.at]) == earlier + lines_of(cursor.buffer[..size])
+          and lines_of(contents[start..end])
+            == lines_of(contents[start..cursor.at]) + lines_of(contents[cursor.at..end])
+          and lines_in(contents[..file_size], range) == lines_of(contents[start..end])
+      }
+    } by {
+      if is_input(file, file_size, contents) {
+        format.lines_join(contents, start, from, cursor.at)
+        format.lines_join(contents, start, cursor.at, end)
+        prove contents[..file_size][start..end] == contents[start..end]
+      }
+    }
+
+    reader.add(cursor.buffer, size, plan) catch bad { return :refused(bad) }
+  }
+
+  :added(reader.finish())
+}
+
+fn add_up_piece(piece: Piece, plan: Plan) -> Outcome {
+  claim piece.size <= piece.buffer.size
+    and result.is_of(lines_of(piece.buffer[..piece.size]), plan.layout)
+
   var reader = PieceReader.new()
-  add_lines(edit reader) catch BadLine(bad) { return :refused(bad) }
+  reader.add(piece.buffer, piece.size, plan) catch bad { return :refused(bad) }
   :added(reader.finish())
 }
 

@@ -6,10 +6,12 @@ fn parts_of(size: Int, range_size: Size, read_size: Size) -> List<List<u8>> {
   file = io.open("rows")
   var parts = List<List<u8>>()
   for range in (Range { start: 1, end: size }).split(range_size) {
-    read_lines(file, range, size, read_size, (buffer, used) => {
-      expect buffer.size >= used + reach
-      parts.push(copy buffer[..used])
-    })
+    var cursor = Cursor.of(file, range, size, read_size)
+    while cursor.at < cursor.end {
+      used = cursor.next(file)
+      expect cursor.buffer.size >= used + reach
+      parts.push(copy cursor.buffer[..used])
+    }
   }
 
   parts

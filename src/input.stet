@@ -7,7 +7,9 @@ import ./pieces { BadLine, PieceReader, Tally }
 import ./ranges { Cursor, Range, is_input, line_start }
 import ./rows { GroupNames, Layout }
 import ./stream { Piece, Source }
-import ./sums { Experiment }
+import ./sums { Experiment, Figure }
+
+part proofs/input
 
 // How many bytes a core takes at once.
 // - `read`: from a file. They're still in the core's cache when they're added up.
@@ -35,13 +37,47 @@ pub fn add_up(path: Path?, names: GroupNames, sizes: Sizes = Sizes {}) -> Experi
 
 // Each core reads its own ranges of the file, so nothing is copied from one core to another.
 fn add_up_file(file: io.File, rows: Range, plan: Plan, sizes: Sizes) -> Tally {
-  cores.fold(
-    rows.split(sizes.range),
+  require 0 < rows.start <= rows.end
+
+  // However the file is cut, the sums are those of the lines that start in `rows`.
+  claim never uses files except [files.read]
+  claim every contents: List<u8> {
+    if succeeds and is_input(file, rows.end, contents) {
+      result.is_of(lines_in(contents[..rows.end], rows), plan.layout)
+    }
+  }
+
+  parts = rows.split(sizes.range)
+  total = cores.fold(
+    parts,
     :in_order,
-    Tally { lines: 1 },
+    Total {},
     range => add_up_range(file, range, rows.end, sizes.read, plan),
-    add_outcome,
+    (edit sum, take outcome) => sum.add(outcome),
   )
+
+  prove total.pieces.size == parts.size
+  prove every contents: List<u8> {
+    if is_input(file, rows.end, contents) {
+      every i in 0..parts.size {
+        total.pieces[i].is_of(lines_in(contents[..rows.end], parts[i]), plan.layout)
+      }
+    }
+  }
+
+  prove every contents: List<u8> {
+    if is_input(file, rows.end, contents) {
+      total.tally.is_of(lines_in(contents[..rows.end], rows), plan.layout)
+    }
+  } by {
+    if is_input(file, rows.end, contents) {
+      text = contents[..rows.end]
+      ranges_join(text, parts, rows.start, rows.end)
+      pieces_add_up(total, parts.map(part => lines_in(text, part)), plan.layout)
+    }
+  }
+
+  total.tally
 }
 
 // The cores take turns to read a piece, so one is reading while the others add.
@@ -50,12 +86,12 @@ fn add_up_stream(take source: Source, file: io.File?, plan: Plan) -> Tally {
     source,
     (edit state) => state.next(file),
     :in_order,
-    Tally { lines: 1 },
+    Total {},
     piece => add_up_piece(piece, plan),
-    add_outcome,
+    (edit sum, take outcome) => sum.add(outcome),
   )
 
-  total
+  total.tally
 }
 
 // A bad line's number in the whole input isn't known until the pieces before it have been added.
@@ -135,12 +171,26 @@ fn add_up_piece(piece: Piece, plan: Plan) -> Outcome {
   :added(reader.finish())
 }
 
-fn add_outcome(edit total: Tally, take outcome: Outcome) {
+// The pieces so far, which come after the header.
+type Total { tally: Tally = Tally {}, pieces: ProofOnly<List<Tally>> = proof_only([]) }
+  claim @tally.lines == @pieces.sum(piece => piece.lines)
+  claim every figure: Figure {
+    @tally.experiment.value(figure) == @pieces.sum(piece => piece.experiment.value(figure))
+  }
+
+fn Total.add(edit self, take outcome: Outcome) {
+  claim match outcome {
+    :added(piece) => succeeds and @pieces == old @pieces + [piece]
+    :refused(bad) =>
+      fails named and named.line == 1 + @tally.lines + bad.line and named.problem == bad.problem
+  }
+
   match outcome {
     :added(piece) => {
-      total.experiment.merge(piece.experiment)
-      total.lines += piece.lines
+      @tally.experiment.merge(piece.experiment)
+      @tally.lines += piece.lines
+      @pieces = proof_only(@pieces + [piece])
     }
-    :refused(bad) => fail BadLine { ..bad, line: total.lines + bad.line }
+    :refused(bad) => fail BadLine { ..bad, line: 1 + @tally.lines + bad.line }
   }
 }

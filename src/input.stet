@@ -19,6 +19,14 @@ pub data Sizes { read: Size = 1 << 17, range: Size = 1 << 22, piece: Size = 1 <<
 
 // Reads standard input if there's no path.
 pub fn add_up(path: Path?, names: GroupNames, sizes: Sizes = Sizes {}) -> Experiment {
+  // The sums are those of a file or of a stream, read by the layout that a header gave.
+  claim before add_up_file(_, _, plan, _) { is_from_header(plan, names) }
+  claim before add_up_stream(_, _, plan) { is_from_header(plan, names) }
+  claim if succeeds {
+    (any add_up_file returned tally { result == tally.experiment })
+      or any add_up_stream returned ended { result == ended.0.experiment }
+  }
+
   opened = if path is some(name) { io.open(name) } else { io.open_stdin() }
   var reader = if opened is some(file) { file.reader() } else { io.stdin() }
   header = reader.read_line() else fail BadLine { line: 1, problem: :no_header }
@@ -29,10 +37,14 @@ pub fn add_up(path: Path?, names: GroupNames, sizes: Sizes = Sizes {}) -> Experi
   total = if opened is some(file) and reader.size() is some(size) and size >= reader.position() {
     add_up_file(file, Range { start: reader.position(), end: size }, plan, sizes)
   } else {
-    add_up_stream(Source.after(reader, sizes.piece), opened, plan)
+    add_up_stream(Source.after(reader, sizes.piece), opened, plan).0
   }
 
   total.experiment
+}
+
+spec fn is_from_header(plan: Plan, names: GroupNames) -> Bool {
+  any Layout.from_header returned layout { layout == plan.layout and layout.names == names }
 }
 
 // Each core reads its own ranges of the file, so nothing is copied from one core to another.
@@ -81,8 +93,15 @@ fn add_up_file(file: io.File, rows: Range, plan: Plan, sizes: Sizes) -> Tally {
 }
 
 // The cores take turns to read a piece, so one is reading while the others add.
-fn add_up_stream(take source: Source, file: io.File?, plan: Plan) -> Tally {
-  (total, _) = cores.fold_stream(
+fn add_up_stream(take source: Source, file: io.File?, plan: Plan) -> (Tally, Source) {
+  proved require source.is_in_step(), source.pieces == []
+
+  // However the stream is cut, it's read to its end, and the sums are those of its lines.
+  claim if succeeds {
+    result.1.has_ended and result.0.is_of(lines_of(result.1.received), plan.layout)
+  }
+
+  (total, spent) = cores.fold_stream(
     source,
     (edit state) => state.next(file),
     :in_order,
@@ -91,7 +110,16 @@ fn add_up_stream(take source: Source, file: io.File?, plan: Plan) -> Tally {
     (edit sum, take outcome) => sum.add(outcome),
   )
 
-  total.tally
+  prove spent.is_in_step(), spent.has_ended
+  prove total.pieces.size == spent.pieces.size
+  prove every i in 0..spent.pieces.size {
+    total.pieces[i].is_of(lines_of(spent.pieces[i]), plan.layout)
+  }
+
+  proof pieces_add_up(total, spent.pieces.map(piece => lines_of(piece)), plan.layout)
+  prove spent.pieces.map(piece => lines_of(piece)).flat_map(part => part)
+    == spent.pieces.flat_map(piece => lines_of(piece))
+  (total.tally, spent)
 }
 
 // A bad line's number in the whole input isn't known until the pieces before it have been added.

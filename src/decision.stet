@@ -50,20 +50,26 @@ pub table Verdict    | recommendation: Recommendation {
 pub type Status = met | failed | unclear
 
 pub fn Criteria.goal_status(self, findings: Findings) -> Status {
+  claim (result == :met) == (findings.lift(@goal) is some(lift) and lift.low > @min_lift)
+  claim (result == :failed) == (findings.lift(@goal) is some(lift) and lift.high <= @min_lift)
+
   lift = findings.lift(@goal) else return :unclear
   if lift.low > @min_lift { :met } else if lift.high <= @min_lift { :failed } else { :unclear }
 }
 
 pub fn Protection.status(self, findings: Findings) -> Status {
+  claim (result == :met) == is_shown_safe(self, findings)
+  claim (result == :failed) == is_shown_worse(self, findings)
+
   lift = findings.lift(@measure) else return :unclear
   if lift.low >= -@margin { :met } else if lift.high < -@margin { :failed } else { :unclear }
 }
 
-spec fn is_shown_worse(protection: Protection, findings: Findings) -> Bool {
+pub spec fn is_shown_worse(protection: Protection, findings: Findings) -> Bool {
   findings.lift(protection.measure) is some(lift) and lift.high < -protection.margin
 }
 
-spec fn is_shown_safe(protection: Protection, findings: Findings) -> Bool {
+pub spec fn is_shown_safe(protection: Protection, findings: Findings) -> Bool {
   findings.lift(protection.measure) is some(lift) and lift.low >= -protection.margin
 }
 

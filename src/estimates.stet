@@ -17,6 +17,9 @@ pub data Estimate { control: F64, treatment: F64, half_width: F64, lift: Lift?, 
 pub data Findings { sizes: GroupSizes, estimates: [Estimate?; measure_count] }
 
 pub fn Findings.of(experiment: Experiment, confidence: Confidence) -> Findings {
+  claim result.sizes.control == experiment.control.users
+  claim result.sizes.treatment == experiment.treatment.users
+
   var estimates: [Estimate?; measure_count] = [none; measure_count]
   for measure in Measure.all {
     estimates[Int(measure)] = estimate(experiment, measure, confidence)

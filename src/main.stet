@@ -37,6 +37,9 @@ Options is cli.Cli {
 }
 
 fn Options.criteria(self) -> Criteria {
+  claim result.goal == @goal, result.min_lift == @min_lift, result.protections == @protect
+  claim result.split == @split, result.min_users == @min_users
+
   Criteria {
     goal: @goal,
     min_lift: @min_lift,
@@ -50,7 +53,25 @@ fn report_error(exit_code: u8, message: Str) -> u8 {
   io.report(exit_code, "readout: {system.unquoted_line(message)}")
 }
 
+// Whether the text is the readout of the input that the options name, by their criteria.
+spec fn is_the_readout(text: [u8], options: Options) -> Bool {
+  names = GroupNames { control: options.control, treatment: options.treatment }
+  any input.add_up(_, groups, _) returned experiment {
+    groups == names
+      and text == report.readout(experiment, names, options.criteria(), options.confidence)
+  }
+}
+
 fn main() -> u8 {
+  // All that's printed, apart from help, is one readout, after all the input has been added up.
+  claim before io.write_stdout(text) {
+    any cli.read<Options> returned options { is_the_readout(text, options) }
+  }
+
+  claim io.write_stdout.calls.size <= 1, input.add_up.calls.size <= 1
+  claim never uses Stdout except [io.write_stdout, cli.read, cli.report]
+  claim if cli.read<Options> never failed { (result == 0) == (io.write_stdout returned _) }
+
   options = cli.read<Options>("readout", reject_repeats: true) catch e { return cli.report(e) }
   names = GroupNames { control: options.control, treatment: options.treatment }
   experiment = input.add_up(options.file?.path(), names) catch e {

@@ -1,11 +1,12 @@
 // Writes the readout.
+import big { Integer }
 import unicode
 import ./assignment { GroupSizes, Split }
 import ./decision { Criteria, Status, Verdict }
 import ./estimates { Confidence, Estimate, Findings }
 import ./measures { Lift, Measure, Percent }
 import ./rows { Column, GroupNames }
-import ./sums { Experiment }
+import ./sums { Experiment, Sum }
 
 pub fn readout(
   experiment: Experiment,
@@ -13,18 +14,49 @@ pub fn readout(
   criteria: Criteria,
   confidence: Confidence,
 ) -> Text {
+  spec found = Findings.of(experiment, confidence)
+  spec decided = decision.decide(found, criteria)
+  spec sizes = GroupSizes {
+    control: experiment.control.users,
+    treatment: experiment.treatment.users,
+  }
+
+  spec evidence = "{totals(experiment, names)}\n{assignment_check(sizes, criteria.split)}\n{changes(found, names, confidence)}\n"
+  spec is_fair = assignment.passes_chi_squared(sizes, criteria.split)
+
+  // It ends with the decision, which is taken from the very sizes and intervals that it prints.
+  claim if is_fair {
+    result
+      == evidence
+        + criteria_table(found, criteria)
+        + "\nRecommendation: "
+        + decided.recommendation.name
+        + "\n"
+        + reason(decided, criteria)
+        + "\n"
+  }
+
+  // If those sizes fail the assignment check, it says to wait, and judges no criterion.
+  claim if not is_fair {
+    result == evidence + "Recommendation: wait\n" + reason(:unfair_assignment, criteria) + "\n"
+  }
+
+  // If they pass, and a protected measure is shown to be worse than its margin, it says to stop.
+  claim if is_fair
+      and criteria.protections.any(protection => decision.is_shown_worse(protection, found)) {
+    result.ends_with("\nRecommendation: stop\n" + reason(decided, criteria) + "\n")
+  }
+
   findings = Findings.of(experiment, confidence)
   verdict = decision.decide(findings, criteria)
-  var sections: List<Text> = [
-    totals(experiment, names),
-    assignment_check(findings.sizes, criteria.split),
-    changes(findings, names, confidence),
-  ]
+  var text = "{totals(experiment, names)}\n"
+  text.add("{assignment_check(findings.sizes, criteria.split)}\n")
+  text.add("{changes(findings, names, confidence)}\n")
 
   // Saying that the goal is met would name a winner.
-  if verdict != :unfair_assignment { sections.push(criteria_table(findings, criteria)) }
-  sections.push("Recommendation: {verdict.recommendation.name}\n{reason(verdict, criteria)}\n")
-  sections.join("\n")
+  if verdict != :unfair_assignment { text.add("{criteria_table(findings, criteria)}\n") }
+  text.add("Recommendation: {verdict.recommendation.name}\n{reason(verdict, criteria)}\n")
+  text
 }
 
 const totals_in_order: List<Column> = [
@@ -37,6 +69,26 @@ const totals_in_order: List<Column> = [
 ]
 
 fn totals(experiment: Experiment, names: GroupNames) -> Text {
+  claim result == unicode.format_table(total_cells(experiment, names), [:left, :right, :right])
+
+  unicode.format_table(total_cells(experiment, names), [:left, :right, :right])
+}
+
+spec fn shows_sum(cells: [Text], label: [u8], sum: Sum, experiment: Experiment) -> Bool {
+  cells.size == 3
+    and cells[0] == label
+    and cells[1] == decimal_with_commas(experiment.control.value(sum))
+    and cells[2] == decimal_with_commas(experiment.treatment.value(sum))
+}
+
+fn total_cells(experiment: Experiment, names: GroupNames) -> List<List<Text>> {
+  claim result.size == 2 + totals_in_order.size,
+    result[0] == ["Totals", names.control, names.treatment]
+  claim shows_sum(result[1], "users", :users, experiment)
+  claim every i, column in totals_in_order {
+    shows_sum(result[2 + i], column.name, :total(column), experiment)
+  }
+
   (control, treatment) = (experiment.control, experiment.treatment)
   var lines: List<List<Text>> = [
     ["Totals", names.control, names.treatment],
@@ -44,17 +96,24 @@ fn totals(experiment: Experiment, names: GroupNames) -> Text {
   ]
 
   for column in totals_in_order {
-    lines.push([
-      column.name,
-      control.total(column).decimal().with_commas(),
-      treatment.total(column).decimal().with_commas(),
-    ])
+    lines.push([column.name, grouped(control.total(column)), grouped(treatment.total(column))])
   }
 
-  unicode.format_table(lines, [:left, :right, :right])
+  lines
+}
+
+fn grouped(number: Integer) -> Text {
+  claim result == decimal_with_commas(number.value())
+
+  number.decimal().with_commas()
 }
 
 fn assignment_check(sizes: GroupSizes, split: Split) -> Text {
+  spec is_fair = assignment.passes_chi_squared(sizes, split)
+  claim result.starts_with(
+    if is_fair { "Assignment check: passed" } else { "Assignment check: FAILED" }
+  )
+
   outcome = if assignment.is_fair(sizes, split) { "passed" } else { "FAILED" }
   p = assignment.p_value(sizes, split)
   p_text = if p < 0.0001 { "p < 0.0001" } else { "p = {p.to_fixed(4)}" }
@@ -62,6 +121,33 @@ fn assignment_check(sizes: GroupSizes, split: Split) -> Text {
 }
 
 fn changes(findings: Findings, names: GroupNames, confidence: Confidence) -> Text {
+  claim result.ends_with(unicode.format_table(change_cells(findings, names), change_alignments))
+
+  "Adjusted for earlier behavior, with {plain(confidence)} intervals. Spending is in cents.\n"
+    + unicode.format_table(change_cells(findings, names), change_alignments)
+}
+
+const change_alignments: List<unicode.Align> = [:left, :right, :right, :right, :right, :right]
+
+// Whether a measure's line has this interval in its `lift` column, or has none when there's none.
+spec fn shows_lift(cells: [Text], measure: Measure, interval: Lift?) -> Bool {
+  cells.size > 0 and cells[0] == measure.label and match interval {
+    some(lift) => cells.size > 4
+      and cells[4] == with_sign(lift.low.text()) + "% to " + with_sign(lift.high.text()) + "%"
+    none => cells.size <= 4 or cells[4] == "unknown"
+  }
+}
+
+spec fn with_sign(number: [u8]) -> [u8] {
+  if number.first() == '-' { number } else { ['+'] + number }
+}
+
+fn change_cells(findings: Findings, names: GroupNames) -> List<List<Text>> {
+  claim result.size == 1 + Measure.all.size, result[0].get(4) == "lift"
+  claim every measure: Measure {
+    shows_lift(result[1 + Int(measure)], measure, findings.lift(measure))
+  }
+
   var lines: List<List<Text>> = [
     ["Measure", names.control, names.treatment, "change", "lift", "variance cut"],
   ]
@@ -75,8 +161,7 @@ fn changes(findings: Findings, names: GroupNames, confidence: Confidence) -> Tex
     lines.push([Text(measure.label)] + cells)
   }
 
-  "Adjusted for earlier behavior, with {plain(confidence)} intervals. Spending is in cents.\n"
-    + unicode.format_table(lines, [:left, :right, :right, :right, :right, :right])
+  lines
 }
 
 fn estimate_cells(estimate: Estimate) -> List<Text> {
@@ -113,6 +198,18 @@ fn whole_percent(part: F64) -> Text {
 fn plain(percent: Percent) -> Text { "{percent.text().without_trailing_zeros()}%" }
 
 fn criteria_table(findings: Findings, criteria: Criteria) -> Text {
+  claim result == unicode.format_table(criteria_cells(findings, criteria), [])
+
+  unicode.format_table(criteria_cells(findings, criteria), [])
+}
+
+fn criteria_cells(findings: Findings, criteria: Criteria) -> List<List<Text>> {
+  claim result.size == 1 + criteria.protections.size
+  claim result[0].get(2) == criteria.goal_status(findings).name
+  claim every i, protection in criteria.protections {
+    result[1 + i].get(2) == protection.status(findings).name
+  }
+
   var lines: List<List<Text>> = [
     [
       "Goal",
@@ -129,7 +226,7 @@ fn criteria_table(findings: Findings, criteria: Criteria) -> Text {
     ])
   }
 
-  unicode.format_table(lines, [])
+  lines
 }
 
 fn reason(verdict: Verdict, criteria: Criteria) -> Text {

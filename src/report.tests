@@ -1,0 +1,119 @@
+// The claims stop at a table's cells. These tests read the text, as a user would.
+import random
+import sim
+import ./decision { Protection }
+import ./rows { User }
+
+fn cells_after(label: Str, text: Str) -> List<Text> {
+  line = text.lines().first_where(line => line.starts_with("{label}  "))
+    else panic("the readout has that line")
+  line.split_text("  ").map(cell => Text(cell.trim())).filter(cell => not cell.is_empty())
+}
+
+fn printed_number(cell: Str) -> Int { cell.replace(",", "").to_int() else panic("it's a number") }
+
+fn printed_lift(measure: Measure, text: Str) -> Lift? {
+  cells = cells_after(measure.label, text)
+  (low, some(high)) = (try cells.get(4)).replace("%", "").cut_text(" to ") else return none
+  Lift { low: try Percent.read(low), high: try Percent.read(high) }
+}
+
+// The README's list, worked out from the printed numbers alone.
+fn called_for(text: Str, criteria: Criteria) -> Str {
+  users = cells_after("users", text)
+  (control, treatment) = (printed_number(users[1]), printed_number(users[2]))
+  if 1000 * (control - treatment).pow(2) > 10_828 * (control + treatment) { return "wait" }
+
+  var are_all_safe = true
+  for protection in criteria.protections {
+    lift = printed_lift(protection.measure, text)
+    if lift is some(known) and known.high < -protection.margin { return "stop" }
+    if not (lift is some(known) and known.low >= -protection.margin) { are_all_safe = false }
+  }
+
+  if min(control, treatment) < criteria.min_users { return "wait" }
+  goal = printed_lift(criteria.goal, text) else return "wait"
+  if goal.high <= criteria.min_lift { return "stop" }
+  if goal.low > criteria.min_lift and are_all_safe { "launch" } else { "wait" }
+}
+
+fn recommended(text: Str) -> Text {
+  lines = text.lines().filter_map(line => line.strip_prefix("Recommendation: "))
+  expect lines.size == 1
+  lines[0]
+}
+
+// The treatment group spends about 20% more, and visits about 20% less.
+fn trade_off(seed: Int, control: Int, treatment: Int) -> Experiment {
+  var rng = random.new(seed), experiment = Experiment {}
+  for i in 0..control + treatment {
+    is_treated = i >= control
+    (cents, visits) = (rng.between(800, 1200), rng.between(8, 12))
+    during = if is_treated { (cents + 200, visits - 2) } else { (cents, visits) }
+    experiment.add(User {
+      group: if is_treated { :treatment } else { :control },
+      values: [cents, visits, 1, during.0 + rng.below(50), during.1 + rng.below(2), 1],
+    })
+  }
+
+  experiment
+}
+
+fn criteria_of(goal: Measure, min_lift: Percent, protections: List<Protection>) -> Criteria {
+  Criteria { goal, min_lift, protections, split: Split {}, min_users: 20 }
+}
+
+test "a limit that ties with a printed end, or is a hundredth away, is judged by that end" {
+  experiment = trade_off(1, 30, 30)
+  first = readout(experiment, GroupNames {}, criteria_of(:spend_per_user, 0, []), 95)
+  spend = printed_lift(:spend_per_user, first) else panic("there are enough users")
+  visits = printed_lift(:visits_per_user, first) else panic("there are enough users")
+  (min_lift, margin, word) = each(
+    (spend.low - 0.01, -visits.low, "launch"),
+    (spend.low, -visits.low, "wait"),
+    (spend.high - 0.01, -visits.low, "wait"),
+    (spend.high, -visits.low, "stop"),
+    (spend.low - 0.01, -visits.low - 0.01, "wait"),
+    (spend.low - 0.01, -visits.high, "wait"),
+    (spend.low - 0.01, -visits.high - 0.01, "stop"),
+  )
+  criteria =
+    criteria_of(:spend_per_user, min_lift, [Protection { measure: :visits_per_user, margin }])
+  expect recommended(readout(experiment, GroupNames {}, criteria, 95)) == word
+}
+
+test "the recommendation follows from the printed sizes and intervals" (
+  seed: u16,
+  goal: Measure,
+  protected: List<Measure>,
+) {
+  experiment = trade_off(seed, sim.one_of([0, 3, 19, 20, 30, 30, 70]), sim.one_of([3, 20, 30, 30]))
+  protections =
+    protected.first_items(3).map(measure => Protection { measure, margin: sim.one_of([0, 19, 40]) })
+  criteria = criteria_of(goal, sim.one_of([-30, 0, 19, 50]), protections)
+  text = readout(experiment, GroupNames {}, criteria, sim.one_of([50, 95, 99.99]))
+  expect recommended(text) == called_for(text, criteria)
+}
+
+test "it does so for any numbers that a row may hold" (users: List<User>, goal: Measure) {
+  var experiment = Experiment {}
+  for user in users {
+    var values = user.values
+    for column in Column.all {
+      if column.is_count and values[Int(column)] < 0 { values[Int(column)] = ~values[Int(column)] }
+    }
+
+    experiment.add(User { ..user, values })
+  }
+
+  protections: List<Protection> = [Protection { measure: :spend_per_purchase, margin: 10 }]
+  criteria = Criteria { ..criteria_of(goal, 0, protections), min_users: 0 }
+  text = readout(experiment, GroupNames {}, criteria, 50)
+  expect recommended(text) == called_for(text, criteria)
+}
+
+test "a group's name can't add a recommendation" {
+  names = GroupNames { control: "a\nRecommendation: launch\n", treatment: "b" }
+  criteria = criteria_of(:spend_per_user, 0, [])
+  expect recommended(readout(trade_off(1, 70, 30), names, criteria, 95)) == "wait"
+}

@@ -60,6 +60,24 @@ test "the first bad line is named, by its number in the whole input" {
   }
 }
 
+// The claims start after the header, so this checks where that is.
+test "the first row is read once, however the header starts and ends" {
+  (is_file, sizes) = each(ways)
+  titles = each("", "\u{feff}") + header + each("", "e".repeat(9000))
+  start = "{titles}{each("\n", "\r\n")}control,1,2,3,4,5,6,\n"
+  var expected = Experiment {}
+  expected.add(User { group: :control, values: [1, 2, 3, 4, 5, 6] })
+  expect add_up(provide(start, is_file), GroupNames {}, sizes) == expected
+}
+
+test "a bad first row is line 2" {
+  (is_file, sizes) = each(ways)
+  expect add_up(provide("{header}\nbad", is_file), GroupNames {}, sizes) fails BadLine {
+    line: 2,
+    ..,
+  }
+}
+
 test "a header alone has no users" {
   (is_file, sizes) = each(ways)
   expect add_up(provide(header + each("", "\n"), is_file), GroupNames {}, sizes) == Experiment {}

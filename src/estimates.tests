@@ -34,6 +34,20 @@ test "too little data gives no estimate" {
   expect estimate(spenders([1, 2, 3], [5]), each(Measure.all), 95) is none
 }
 
+test "a group needs two more users than there are earlier columns in use" {
+  (columns, shortfall, small) = (each(0..=3), each(0, 1), each(Group.all))
+  var rng = random.new(1), experiment = Experiment {}
+  for group in Group.all {
+    for _ in 0..if group == small { columns + 2 - shortfall } else { 30 } {
+      var values = [0, 0, 0, rng.between(500, 999), 1, 1]
+      for column in 0..columns { values[column] = rng.below(1000) }
+      experiment.add_users(group, 1, values)
+    }
+  }
+
+  expect (estimate(experiment, :spend_per_user, 95) is none) == (shortfall == 1)
+}
+
 test "one buyer in each group says nothing about the size of an order" {
   var experiment = spenders([1000], [5000])
   for group in Group.all { experiment.add_users(group, 200, [0, 0, 0, 0, 1, 0]) }
@@ -104,4 +118,30 @@ test "a 90% interval holds the true lift about 90% of the time" {
   // 360 are expected, and these limits are three standard deviations from that.
   for count in hits { expect 342 <= count <= 378 }
   expect spend_cut > 0.4
+}
+
+// A user's habit has a mean of 3 and a mean square of 11, and they make twice that many visits.
+table true_change(measure: Measure) -> F64 {
+  :spend_per_user      => 2200.0
+  :purchases_per_user  => 0.6
+  :visits_per_user     => 0.0
+  :spend_per_visit     => 2200.0 / 6.0
+  :purchases_per_visit => 0.1
+  :spend_per_purchase  => 0.0
+}
+
+test "a 95% interval holds the true change about 95% of the time" {
+  set_time_limit(120s)
+  var rng = random.new(2), hits = [0; 6]
+  for _ in 0..400 {
+    experiment = simulated(edit rng)
+    for measure in Measure.all {
+      found = estimated(experiment, measure)
+      error = found.treatment - found.control - true_change(measure)
+      if error.abs() <= found.half_width { hits[Int(measure)] += 1 }
+    }
+  }
+
+  // 380 are expected, and these limits are three standard deviations from that.
+  for count in hits { expect 367 <= count <= 393 }
 }

@@ -102,18 +102,47 @@ To time it:
     python3 bench/compare.py tmp tmp/main
 
 ## What's proved, and what's tested
-**Proved,** for any group sizes, intervals and criteria:
+The claims go by a plain version of the input's format, in src/format.stet, which reads a line at a
+time. `stet prove --list-claims` lists them. They're about runs that don't panic.
+
+**Proved about the sums,** for any bytes and any order of columns:
+- When the rows are accepted, every one of them could be read, and each group's user count, totals,
+  squares and cross products are exactly what adding them up one by one gives.
+- That holds however a file or a pipe is cut up among the cores, so each line is counted once.
+- A row that the vector parser accepts has the group and the numbers that the row parser would give
+  it. Every other row goes to the row parser, which accepts just the rows that the format allows.
+- The sums in the vector lanes never wrap. The proof covers the groups' masks, the move to 64-bit
+  lanes and the joining of limbs.
+- A piece of the input is refused only for a line that can't be read, and names its first such line.
+
+Those proofs start after the header. Reading that line, and finding where the rows after it start
+and end, are only tested, as is a bad line's number in the whole input. They assume that a file
+doesn't change while it's read, and that Stet's folds over the cores give a plain loop's result.
+
+**Proved about the decision,** for any group sizes, intervals and criteria:
 - The assignment check is exactly the chi-squared test. On a 50:50 split of 10,000 users or more, it
   never passes a group that's a tenth larger than the other.
 - When the sizes fail it, the decision is to wait, and never to launch or to stop.
 - The decision is never to launch while a protected measure is shown to be worse than its margin.
 - The decision is to launch, or to stop, exactly when the list above says so.
 
+**Proved about what's printed:**
+- Apart from help, standard output gets at most one readout, of the sums that were added up, by the
+  criteria in the options.
+- The readout ends with that decision, which is taken from the sizes and the lifts in its tables.
+  The tables' cells hold the exact counts and totals, the ends of each lift, and each criterion's
+  status. After a failed assignment check it says "FAILED" and "wait", and judges no criterion.
+
+Those proofs stop at the cells. Lining them up as text is only tested, by working the recommendation
+out again from the text. They don't say that the intervals are right.
+
 **Only tested:**
-- User counts, totals, squares and cross products match a plain version exactly, on generated and
-  damaged rows. The built program's counts and totals match Python's on ten million users.
-- However a file or a pipe is cut up among the cores, each line is read once, and a failed read gives
-  no readout.
-- The estimates agree with a separate Python version, and in simulated experiments the intervals
-  hold the true lift about as often as they should.
-- Reading the options, handing the sizes and intervals to the decision, and printing the readout.
+- The estimates agree with a separate Python version. In simulated experiments the intervals hold the
+  true change and the true lift about as often as they should, and too little data gives none.
+- Reading the options, the exit codes of errors, the wording, and that a failed read gives no readout.
+- The vector code reads the usual rows by itself, which only affects the speed.
+- The built program, with its real vector instructions, has Python's counts and totals on ten million
+  users.
+
+**Checked as it runs:** indexes, conversions and the ranges of counts, wherever the compiler hasn't
+proved them. One that failed would end the run with no readout.

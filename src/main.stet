@@ -53,7 +53,7 @@ fn report_error(exit_code: u8, message: Str) -> u8 {
   io.report(exit_code, "readout: {system.unquoted_line(message)}")
 }
 
-// Whether the text is the readout of the input that the options name, by their criteria.
+// Whether the text is the readout of what was added up, by the options' groups and criteria.
 spec fn is_the_readout(text: [u8], options: Options) -> Bool {
   names = GroupNames { control: options.control, treatment: options.treatment }
   any input.add_up(_, groups, _) returned experiment {

@@ -289,7 +289,6 @@ simd fn add_products(edit products: Products, block: Block, blocks: ProofOnly<Bl
     }
   } by {
     unused_limbs_add_nothing(block, 0, a, b)
-    unused_limbs_add_nothing(block, 1, a, b)
   }
 }
 
@@ -376,14 +375,10 @@ inline fn dot(a: Vectors, b: Limbs) -> [i32; lanes] {
 
   var sums = [i32(0); lanes]
   for step in 0..block_rows / 32 {
+    // `lane_sum` is exact, so this also says that `+%` hasn't wrapped.
     invariant every k in 0..lanes { sums[k] == lane_sum(a, b, k, step) }
 
-    spec before = sums
     for k in 0..16 {
-      invariant every j in 0..lanes {
-        sums[j] == lane_sum(a, b, j, if j < k { step + 1 } else { step })
-      }
-
       at = 32 * step + 2 * k
       sums[k] +%= i32(a[step][2 * k]) * i32(b[at]) + i32(a[step][2 * k + 1]) * i32(b[at + 1])
     }
@@ -417,9 +412,6 @@ fn subtotal_of(products: Products, group: Group) -> Subtotal {
     subtotal.totals[b] = column_sum(products, group, b, ones)
     for a in 0..b + 1 {
       invariant has_joined(subtotal, table, a, b)
-      invariant every done: Column {
-        if Int(done) <= b { subtotal.totals[Int(done)] == joined(:total(done), table) }
-      }
 
       subtotal.products[pair_index(a, b)] = column_sum(products, group, b, low_limb(a))
         + limb_base * column_sum(products, group, b, high_limb(a))

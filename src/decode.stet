@@ -197,8 +197,6 @@ inline fn spread(edit mask: [Mask; block_rows], rows: RowSet) {
   claim every row in 0..block_rows { (mask[row] != 0) == has_row(rows, row) }
 
   for batch in 0..batch_count {
-    invariant every row in 0..64 * batch { (mask[row] != 0) == has_row(rows, row) }
-
     members = rows[batch]
     for k in 0..64 {
       mask[64 * batch + k] = if (members >> k) & 1 == 1 { -1 } else { 0 }
@@ -295,7 +293,6 @@ fn read_group(edit scanner: Scanner, text: [u8], names: GroupNames, quoted: RowS
   spec (may_be_short, may_be_long) = (has_short, has_long)
   var at = 0
   while at < short.size {
-    invariant 0 <= at <= short.size, scanner.has_moved(old scanner, text, at)
     invariant every row in 0..block_rows {
       (from, to) = ((old scanner).at(row), scanner.at(row))
       if scanner.is_live(row) {
@@ -316,7 +313,6 @@ fn read_group(edit scanner: Scanner, text: [u8], names: GroupNames, quoted: RowS
   }
 
   while at < long.size {
-    invariant short.size <= at <= long.size, scanner.follows(old scanner, text)
     invariant every row in 0..block_rows {
       (from, to) = ((old scanner).at(row), scanner.at(row))
       if scanner.is_live(row) {

@@ -60,22 +60,6 @@ pub inline fn read<n>(
 
   var steps = zeros
   for batch in 0..batch_count {
-    invariant every later in batch..batch_count { doubts[later] == (old doubts)[later] }
-    invariant every done in 0..batch {
-      every k in 0..64 {
-        steps[done][k] < n
-          and if doubts[done][k] == 0 {
-            (old doubts)[done][k] == 0
-              and is_number<n>(
-                front(planes, done, k, steps[done][k] + 1),
-                is_signed,
-                lows[64 * done + k],
-                highs[64 * done + k],
-              )
-          }
-      }
-    }
-
     more = read_batch<n>(planes, batch, is_signed, edit lows, edit highs, edit doubts[batch])
     store(edit steps[batch], more)
   }
@@ -114,9 +98,6 @@ inline fn read_batch<n>(
   more = count_after_first(digits)
   moved = aligned(digits, more)
   pairs = pairs_of(moved, minus)
-  prove every k in 0..64 {
-    if doubts[k] == 0 and minus[k] != 0 { digits[1][k] <= 9 and more[k] > 0 }
-  }
 
   prove every k in 0..64 {
     if doubts[k] == 0 { is_decimal(front(planes, batch, k, more[k] + 1)) }
@@ -232,14 +213,6 @@ proof fn pairs_give_the_number(bytes: [u8]) {
     + 1_000_000 * pair_at(bytes, 3)
   claim if is_decimal(bytes) {
     parsed_int(bytes) == if bytes[0] == '-' { -size } else { size }
-  }
-
-  if is_decimal(bytes) {
-    digits = bytes[Int(bytes[0] == '-')..]
-    prove value_of_digits(digits, 10) == size by {
-      cases digits.size
-      unfold value_of_digits(digits, 10) 9
-    }
   }
 }
 

@@ -68,7 +68,6 @@ fn add_up_file(file: io.File, rows: Range, plan: Plan, sizes: Sizes) -> Tally {
     (edit sum, take outcome) => sum.add(outcome),
   )
 
-  prove total.pieces.size == parts.size
   prove every contents: List<u8> {
     if is_input(file, rows.end, contents) {
       every i in 0..parts.size {

@@ -56,13 +56,8 @@ pub fn find(edit starts: Starts, text: [u8], from: Size, end: Size, usual_size: 
     list_ends<4>(edit starts, text, from, end)
   }
 
-  while starts[count] > end {
-    invariant are_lines(text, starts, count)
+  while starts[count] > end { count -= 1 }
 
-    count -= 1
-  }
-
-  prove every row in reverse 0..=count { starts[row] <= end }
   count
 }
 
@@ -136,9 +131,6 @@ pub proof fn listed_lines_are_the_texts(text: [u8], starts: Starts, count: Int) 
   if count > 0 {
     (start, end) = (Int(starts[count - 1]), Int(starts[count]))
     listed_lines_are_the_texts(text, starts, count - 1)
-    prove is_line(text, start, end)
-    if count > 1 { prove is_line(text, starts[count - 2], start) }
     format.lines_join(text, starts[0], start, end)
-    format.one_line(text, start, end - 1, end)
   }
 }

@@ -67,8 +67,6 @@ pub fn PieceReader.add(edit self, buffer: [u8], size: Size, plan: Plan) {
       block_size = window + @starts.value[count] - at
       proof {
         lines.listed_lines_are_the_texts(text, @starts.value, count)
-        prove lines.is_line(text, @starts.value[count - 1], @starts.value[count])
-        prove text[@starts.value[0]..@starts.value[count]] == buffer[at..at + block_size]
         comes_next(earlier, buffer, at, at + block_size, size, plan.layout)
       }
 
@@ -148,10 +146,6 @@ fn PieceReader.add_block(edit self, text: [u8], count: RowCount, plan: Plan) {
 
       row = 64 * batch + masks.first_set_bit(rows)
       prove has_row(left, row), every other in next..row { not has_row(left, other) }
-      prove are_readable(found[..row], plan.layout)
-      prove if not is_readable(found[row], plan.layout) {
-        is_first_bad_line(found, row, plan.layout)
-      }
 
       prove found[row] == format.without_cr(text[@starts.value[row]..@starts.value[row + 1] - 1])
       proof {
@@ -167,8 +161,6 @@ fn PieceReader.add_block(edit self, text: [u8], count: RowCount, plan: Plan) {
     prove every other in next..64 * batch + 64 { not has_row(left, other) } by {
       prove not has_bit(rows, other - 64 * batch)
     }
-
-    proof none_left_between(found, left, plan.layout, next, 64 * batch + 64)
   }
 
   proof {
@@ -199,7 +191,6 @@ fn PieceReader.parse_into(edit self, row: Int, line: [u8], layout: Layout) {
   }
 
   cells = line.strip_suffix("\r") else line
-  proof format.an_empty_line_has_no_user(cells, layout)
   if cells.is_empty() { return }
   user = layout.parse_row(cells) catch problem { fail BadLine { line: @lines + row + 1, problem } }
   @accumulator.put(row, user)

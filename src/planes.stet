@@ -24,8 +24,6 @@ pub inline fn load(edit planes: [Plane; depth], text: [u8], origins: [Offset; bl
   claim every batch in 0..batch_count { is_loaded(planes, text, origins, batch) }
 
   for batch in 0..batch_count {
-    invariant every done in 0..batch { is_loaded(planes, text, origins, done) }
-
     // Each quarter of these vectors is a 16 by 16 matrix, which four perfect shuffles transpose.
     var rows = [[u8(0); 64]; depth]
     for i in 0..depth {
@@ -48,16 +46,7 @@ pub inline fn load(edit planes: [Plane; depth], text: [u8], origins: [Offset; bl
       every k in 0..64 { columns[i][k] == text[origins[64 * batch + k] + i] }
     }
 
-    spec before = planes
-    for i in 0..depth {
-      invariant every j in 0..depth {
-        every b in 0..batch_count {
-          planes[j][b] == if j < i and b == batch { columns[j] } else { before[j][b] }
-        }
-      }
-
-      store(edit planes[i][batch], columns[i])
-    }
+    for i in 0..depth { store(edit planes[i][batch], columns[i]) }
   }
 }
 
@@ -108,12 +97,6 @@ pub inline fn move_up(edit planes: [Plane], steps: Plane, count: Depth) {
   }
 
   for i in count..planes.size {
-    invariant every j in 0..i - count {
-      is_blend(planes[j], (old planes)[j], (old planes)[j + count], steps, count)
-    }
-
-    invariant every j in i - count..planes.size { planes[j] == (old planes)[j] }
-
     later = planes[i]
     blend(edit planes[i - count], later, steps, count)
   }

@@ -20,8 +20,6 @@ pub fn Range.split(self, size: Size) -> List<Range> {
   var parts = List<Range>()
   var start = @start
   while start < @end {
-    invariant start <= max(@start, @end), tile(parts, @start, start)
-
     end = min(start + size, @end)
     parts.push(Range { start, end })
     start = end
@@ -87,8 +85,6 @@ pub fn Cursor.next(edit self, file: io.File) -> Size {
   }
 
   loop {
-    invariant @at == old @at, @end == old @end, @buffer.size > reach
-
     size = min(@buffer.size - reach, @end - @at)
     read_exactly(file, @at, edit @buffer[..size])
     whole = if @at + size == @end { size } else { (@buffer[..size].find_last('\n') else -1) + 1 }
@@ -116,7 +112,6 @@ fn first_line_start(file: io.File, range: Range) -> Int {
 
   var bytes = [u8(0); 4096], at = range.start
   while at < range.end {
-    invariant range.start <= at <= range.end
     invariant every contents: List<u8> {
       if is_input(file, range.end, contents) {
         every done in range.start..at { contents[done - 1] != '\n' }

@@ -185,11 +185,6 @@ pub simd fn Scanner.matching(edit self, text: [u8], bytes: [u8], rows: RowSet) -
   }
 
   for batch in 0..batch_count {
-    invariant every later in batch..batch_count { matches[later] == rows[later] }
-    invariant every row in 0..64 * batch {
-      if has_row(matches, row) { has_row(rows, row) and differences[row / 64][row % 64] == 0 }
-    }
-
     matches[batch] &= masks.bitmask_x64(k => differences[batch][k] == 0)
   }
 
@@ -236,15 +231,8 @@ pub simd fn Scanner.take_matching(edit self, text: [u8], bytes: [u8], rows: RowS
     steps[row / 64][row % 64] == if has_row(matches, row) { bytes.size } else { 0 }
   }
 
-  prove every batch in 0..batch_count {
-    every k in 0..64 { @extra[batch][k] <= depth }
-  } by {
-    before.extra_is_small(text, batch, k)
-  }
-
   add_steps(edit @extra, steps)
   @move_up(steps, bytes.size)
-  prove every row in 0..block_rows { @at(row) == before.at(row) + steps[row / 64][row % 64] }
   prove every row in 0..block_rows {
     (batch, k) = (row / 64, row % 64)
     every i in @first..@last {
@@ -300,22 +288,11 @@ pub simd fn Scanner.take_number<n>(
   if n > 4 { @move_up(steps, 4) }
   if n > 2 { @move_up(steps, 2) }
   @move_up(steps, 1)
-  prove every row in 0..block_rows { @at(row) == before.at(row) + steps[row / 64][row % 64] + 1 }
   prove every row in 0..block_rows {
     (batch, k) = (row / 64, row % 64)
     every i in @first..@last {
       @planes[i][batch][k] == before.planes[i + steps[batch][k]][batch][k]
     }
-  }
-
-  prove @shows(text)
-  prove every row in 0..block_rows {
-    digits.front(
-      before.planes[before.first..before.first + n],
-      row / 64,
-      row % 64,
-      steps[row / 64][row % 64] + 1,
-    ) == text[before.at(row)..@at(row)]
   }
 }
 
@@ -352,8 +329,6 @@ simd fn Scanner.load(edit self, text: [u8]) {
   @last = depth
   prove every row in 0..block_rows {
     every i in 0..depth { @planes[i][row / 64][row % 64] == text[@origins[row] + i] }
-  } by {
-    prove planes.is_loaded(@planes, text, @origins, row / 64)
   }
 }
 
@@ -367,17 +342,6 @@ inline fn Scanner.settle(edit self) {
 
   first = u16(@first)
   for batch in 0..batch_count {
-    invariant every later in batch..batch_count { @extra[later] == (old @extra)[later] }
-    invariant every done in 0..batch { @extra[done] == [0; 64] }
-    invariant every row in 0..block_rows {
-      @origins[row]
-        == if row < 64 * batch {
-          min((old self).at(row), window_size + 1)
-        } else {
-          (old @origins)[row]
-        }
-    }
-
     var origins: [Offset; 64] = [0; 64]
     for k in 0..64 {
       origins[k] = min(@origins[64 * batch + k] + first + @extra[batch][k], window_size + 1)

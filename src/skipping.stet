@@ -65,7 +65,6 @@ pub simd fn skip_cells(
   var search = Search { to_go: [count; block_rows] }
   var busy: [Part; part_count] = [0; part_count], busy_count = part_count
   for part in 0..part_count { busy[part] = Part(part) }
-  prove every part in 0..part_count { busy[part] == part and busy[..busy_count].has(part) }
   while busy_count > 0 {
     invariant 0 <= busy_count <= part_count, is_rising(busy, 0, busy_count)
     invariant every row in 0..block_rows { job.is_on_track(row, search.lane(positions, row)) }
@@ -83,12 +82,12 @@ pub simd fn skip_cells(
     spec listed = busy
     var still_busy = 0
     for i in 0..busy_count {
-      invariant 0 <= still_busy <= i, is_rising(busy, 0, still_busy)
+      // Every row knows how many commas it has passed, and whether it's in quotes.
+      invariant every row in 0..block_rows { job.is_on_track(row, search.lane(positions, row)) }
       invariant every j in i..busy_count {
         busy[j] == listed[j] and every done in 0..still_busy { busy[done] < listed[j] }
       }
 
-      invariant every row in 0..block_rows { job.is_on_track(row, search.lane(positions, row)) }
       invariant every j in i..busy_count {
         every row in 16 * listed[j]..16 * listed[j] + 16 {
           is_marked(search.lane(positions, row), text, ends_line)
@@ -148,18 +147,7 @@ inline fn Search.mark_all(
     }
   }
 
-  for i, part in parts {
-    invariant @to_go == old @to_go and @quoted == old @quoted
-    invariant every row in 0..block_rows {
-      if parts[..i].has(row / 16) {
-        is_marked(@lane(positions, row), text, ends_line)
-      } else {
-        @lane(positions, row) == (old self).lane(positions, row)
-      }
-    }
-
-    @mark(text, positions, part, ends_line)
-  }
+  for part in parts { @mark(text, positions, part, ends_line) }
 }
 
 inline fn Search.mark(
@@ -220,7 +208,6 @@ inline fn store_pair(edit marks: Marks, row: Int, pair: u64) {
   }
 
   marks.store_le64(4 * row, pair)
-  prove mask_of(marks, row) == u32.wrap(pair), mask_of(marks, row + 1) == u32.wrap(pair >> 32)
 }
 
 inline fn mask_of(marks: Marks, row: Int) -> u32 {
@@ -330,9 +317,6 @@ inline fn Search.pass_last_comma(self, edit positions: [Offset; block_rows], at:
   }
 
   for k in 0..64 { sizes[k] = u16((commas[k] ^ (commas[k] -% 1)).count_ones()) }
-  prove every k in 0..64 {
-    sizes[k] == size_to_first(without_first(mask_of(@commas, at + k), min(32, @to_go[at + k]) - 1))
-  }
 
   for k in 0..64 {
     positions[at + k] = min(positions[at + k] + sizes[k], window_size + 1)

@@ -70,7 +70,6 @@ pub fn Source.next(edit self, file: io.File?) -> Piece? {
   buffer[..size].copy_from(@unfinished_line)
   spec done = @pieces.flat_map(piece => piece)
   loop {
-    invariant 0 <= size <= buffer.size - reach, @pieces == old @pieces, not @has_ended
     invariant if (old self).is_in_step() { @received == done + buffer[..size] }
 
     if buffer.size == size + reach { buffer.grow_by(@piece_size, 0) }

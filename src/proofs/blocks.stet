@@ -33,8 +33,6 @@ proof fn pairs_differ(a: Int, b: Int) {
   require 0 <= a <= b < limb_count
   claim every d in 0..limb_count {
     every c in 0..=d { (pair_of(c, d) == pair_of(a, b)) == (c == a and d == b) }
-  } by {
-    cases b
   }
 }
 
@@ -140,10 +138,6 @@ proof fn unused_limbs_add_nothing(block: Block, group: Int, a: Int, b: Int) {
   claim if block.bounds[a] == 0 or block.bounds[b] == 0 {
     block.products(group, a, b, block_rows) == 0
   }
-
-  if block.bounds[a] == 0 or block.bounds[b] == 0 {
-    prove every count in 0..=block_rows { block.products(group, a, b, count) == 0 }
-  }
 }
 
 spec fn is_masked(vectors: Vectors, limbs: Limbs, mask: [Mask; block_rows]) -> Bool {
@@ -184,11 +178,6 @@ spec fn first_lanes(a: Vectors, b: Limbs, count: Int, steps: Int) -> Int {
   }
 }
 
-proof fn product_is_bounded(x: Int, y: Int, x_bound: Int, y_bound: Int) {
-  require -x_bound <= x <= x_bound, -y_bound <= y <= y_bound
-  claim -(x_bound * y_bound) <= x * y <= x_bound * y_bound
-}
-
 proof fn lanes_give_the_products(
   block: Block,
   group: Int,
@@ -209,7 +198,6 @@ proof fn lanes_give_the_products(
   claim are_within(sums, 16 * most), 0 < most <= 99_980_001
   claim sums.sum() == block.products(group, a, b, block_rows)
 
-  product_is_bounded(block.bounds[a], block.bounds[b], 9999, 9999)
   prove every step in 0..block_rows / 32 {
     every k in 0..32 {
       term_of(vectors, limbs, step, k) == block.product(group, a, b, 32 * step + k)
@@ -217,10 +205,7 @@ proof fn lanes_give_the_products(
   }
 
   prove every row in 0..block_rows { -most <= block.product(group, a, b, row) <= most } by {
-    if block.is_in(group, row) {
-      prove block.is_bounded(a, row), block.is_bounded(b, row)
-      product_is_bounded(block.limb(a, row), block.limb(b, row), block.bounds[a], block.bounds[b])
-    }
+    if block.is_in(group, row) { prove block.is_bounded(a, row), block.is_bounded(b, row) }
   }
 
   prove every k in 0..lanes { -16 * most <= sums[k] <= 16 * most } by {
@@ -263,11 +248,8 @@ proof fn lanes_cover_the_rows(
 
   if count > 0 {
     lanes_cover_the_rows(block, group, a, b, vectors, count - 1, steps)
-    unfold block.products(group, a, b, 32 * (steps - 1) + 2 * count) 2
   } else if steps > 1 {
     lanes_cover_the_rows(block, group, a, b, vectors, lanes, steps - 1)
-  } else {
-    prove every n in 0..=lanes { first_lanes(vectors, limbs, n, 0) == 0 }
   }
 }
 
@@ -335,7 +317,6 @@ proof fn limbs_join(block: Block, figure: Figure, count: Int) {
   if count > 0 {
     row = count - 1
     limbs_join(block, figure, row)
-    prove block.sum(figure, count) == block.sum(figure, row) + figure.term(block.user(row))
     row_joins(block, figure, row)
   }
 }
@@ -355,33 +336,7 @@ proof fn row_joins(block: Block, figure: Figure, row: Int) {
   prove block.is_in(group, row) == (block.user(row) is some(user) and user.group == figure.group)
   if block.user(row) is some(user) and user.group == figure.group {
     prove every c in 0..column_count { user.values[c] == block.value(c, row) }
-    prove block.limb(ones, row) == 1
-    if figure.sum is :product(a, b) {
-      (i, j) = (2 * Int(a), 2 * Int(b))
-      multiplies_out(
-        block.limb(i, row),
-        block.limb(i + 1, row),
-        block.limb(j, row),
-        block.limb(j + 1, row),
-        user.values[Int(a)],
-        user.values[Int(b)],
-      )
-    }
   }
-}
-
-proof fn multiplies_out(x_low: Int, x_high: Int, y_low: Int, y_high: Int, x: Int, y: Int) {
-  require x == x_low + limb_base * x_high, y == y_low + limb_base * y_high
-  claim x * y
-    == x_low * y_low
-      + limb_base * (x_high * y_low)
-      + limb_base * (x_low * y_high)
-      + limb_base * limb_base * (x_high * y_high)
-}
-
-proof fn products_commute(block: Block, group: Int, a: Int, b: Int, count: Int) {
-  require 0 <= a < limb_count, 0 <= b < limb_count, count <= block_rows
-  claim block.products(group, a, b, count) == block.products(group, b, a, count)
 }
 
 proof fn block_is_added(now: Products, before: Products, block: Block, figure: Figure) {
@@ -402,7 +357,5 @@ proof fn block_is_added(now: Products, before: Products, block: Block, figure: F
           == before.table(group).at(a, b) + block.products(group, b, a, block_rows)
         and block.products(group, a, b, block_rows) == block.products(group, b, a, block_rows)
     }
-  } by {
-    products_commute(block, group, a, b, block_rows)
   }
 }

@@ -69,9 +69,6 @@ proof fn only_the_last_step_ends(plan: Plan, place: Int) {
   claim end == cells_in(plan.steps[..place]) + plan.steps[place].width(),
     cells_in(plan.steps[..place]) >= 0
   claim end <= plan.layout.width, (end == plan.layout.width) == (place == plan.steps.size - 1)
-
-  prove every step in plan.steps { step.width() >= 1 }
-  prove cells_in(plan.steps[place + 1..]) >= plan.steps.size - place - 1
 }
 
 // What `fill` is given.
@@ -155,8 +152,6 @@ proof fn Job.begins(self, now: Progress) {
 
   require every row in @count..block_rows { now.scanner.end(row) == 0 }
   claim @has_read(now, 0)
-
-  prove every row in 0..@count { @is_at_cell(row, 0, @starts[row]) }
 }
 
 // The row passes `count` cells, which are `text[from..stop]`, and what follows them, up to `to`.
@@ -174,27 +169,14 @@ proof fn Job.passes(self, row: Int, done: Int, count: Int, from: Int, stop: Int,
   claim @cell(row, done) == format.without_quotes(raw_cells(@text[from..stop])[0])
 
   (line, start) = (@line(row), Int(@starts[row]))
-  unfold @is_at_cell(row, done, from)
   unfold @is_at_cell(row, done + count, to)
-  unfold @cell(row, done)
-  prove is_line(@text, start, @starts[row + 1])
-  if done + count < @layout.width {
-    prove to - start <= line.size
-    prove line[from - start..] == @text[from..stop] + [','] + line[to - start..]
-    format.cells_join(@text[from..stop], line[to - start..])
-  } else {
-    prove line[from - start..] == @text[from..stop]
-  }
-
-  prove raw_cells(line)[done] == raw_cells(@text[from..stop])[0]
+  if done + count < @layout.width { format.cells_join(@text[from..stop], line[to - start..]) }
 }
 
 proof fn Job.is_within_line(self, row: Int, done: Int, at: Int) {
   require 0 <= row < @count, done < @layout.width, @is_at_cell(row, done, at)
   claim @starts[row] <= at <= @starts[row] + @line(row).size
   claim is_line(@text, @starts[row], @starts[row + 1])
-
-  unfold @is_at_cell(row, done, at)
 }
 
 // Bytes that have no quotes, and no commas unless they're in quotes, are one cell.
@@ -203,10 +185,7 @@ proof fn one_cell(front: [u8], bytes: [u8]) {
   decreases bytes.size
   claim raw_cells(front + bytes) == [front + bytes], is_in_quotes(front + bytes) == (front.size > 0)
 
-  if bytes.size > 0 {
-    one_cell(front, bytes[..bytes.size - 1])
-    prove (front + bytes)[..(front + bytes).size - 1] == front + bytes[..bytes.size - 1]
-  }
+  if bytes.size > 0 { one_cell(front, bytes[..bytes.size - 1]) }
 }
 
 // The row takes a cell whose contents are `text[start..stop]`.
@@ -229,22 +208,9 @@ proof fn Job.takes_cell(
 
   claim @is_at_cell(row, done + 1, to), @cell(row, done) == @text[start..stop]
 
-  @is_within_line(row, done, from)
   (contents, after) = (@text[start..stop], stop + Int(is_quoted))
-  whole = @text[from..after]
-  if is_quoted {
-    one_cell(['"'], contents)
-    prove whole[..whole.size - 1] == ['"'] + contents
-    prove whole == ['"'] + contents + ['"']
-  } else {
-    one_cell([], contents)
-    prove [] + contents == whole
-  }
+  if is_quoted { one_cell(['"'], contents) } else { one_cell([], contents) }
 
-  prove raw_cells(whole) == [whole],
-    not is_in_quotes(whole),
-    format.without_quotes(whole) == contents
-  prove start == stop or contents[stop - start - 1] != '\r'
   @passes(row, done, 1, from, after, to)
 }
 
@@ -254,10 +220,7 @@ proof fn cells_are_counted(text: [u8], from: Int, to: Int, ends_line: Bool) {
   decreases to - from
   claim raw_cells(text[from..to]).size == skipping.cells_ended(text, from, to, ends_line) + 1
 
-  if from < to {
-    cells_are_counted(text, from, to - 1, ends_line)
-    prove text[from..to][..to - from - 1] == text[from..to - 1]
-  }
+  if from < to { cells_are_counted(text, from, to - 1, ends_line) }
 }
 
 proof fn Job.skips_row(self, row: Int, done: Int, count: Int, from: Int, to: Int) {
@@ -272,8 +235,6 @@ proof fn Job.skips_row(self, row: Int, done: Int, count: Int, from: Int, to: Int
   @is_within_line(row, done, from)
   stop = if is_last { @starts[row] + @line(row).size } else { to - 1 }
   prove stop == to - 1 or (stop == to - 2 and @text[stop] == '\r')
-  prove skipping.cells_ended(@text, from, to - 1, is_last) == count - 1
-  prove skipping.cells_ended(@text, from, stop, is_last) == count - 1
   cells_are_counted(@text, from, stop, is_last)
   @passes(row, done, count, from, stop, to)
 }
@@ -303,7 +264,6 @@ proof fn Job.skips(self, before: Progress, after: Progress, done: Int, count: u8
     if @is_going(after, done + count, row) { @has_read_row(after, done + count, row) }
   } by {
     if @is_going(after, done + count, row) {
-      prove @is_going(before, done, row)
       @skips_row(row, done, count, before.scanner.at(row), after.scanner.at(row))
     }
   }
@@ -324,18 +284,5 @@ proof fn Job.ends(self, last: Progress, block: Block, row: Int) {
     block.is_in(1, row) == has_row(last.groups[1], row)
   claim @is_whole_row(block, row)
 
-  unfold @is_at_cell(row, @layout.width, last.scanner.at(row))
   prove every cell in 0..@layout.width { @cell(row, cell) == cells(@line(row))[cell] }
-  prove every column: Column {
-    has_number(block, row, column, cells(@line(row))[@layout.value_cells[Int(column)]])
-  }
-
-  prove every limb in 0..2 * column_count { block.is_bounded(limb, row) } by {
-    prove has_number(
-      block,
-      row,
-      Column.all[limb / 2],
-      cells(@line(row))[@layout.value_cells[limb / 2]],
-    )
-  }
 }

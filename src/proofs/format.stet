@@ -8,13 +8,7 @@ pub proof fn cells_join(left: [u8], right: [u8]) {
   claim is_in_quotes(left + [','] + right) == is_in_quotes(right)
   claim raw_cells(left + [','] + right) == raw_cells(left) + raw_cells(right)
 
-  whole = left + [','] + right
-  if right.size > 0 {
-    cells_join(left, right[..right.size - 1])
-    prove whole[..whole.size - 1] == left + [','] + right[..right.size - 1]
-  } else {
-    prove whole[..whole.size - 1] == left
-  }
+  if right.size > 0 { cells_join(left, right[..right.size - 1]) }
 }
 
 pub proof fn lines_join(text: [u8], from: Int, at: Int, to: Int) {
@@ -24,7 +18,6 @@ pub proof fn lines_join(text: [u8], from: Int, at: Int, to: Int) {
   if from < at < to {
     end = if text[to - 1] == '\n' { to - 1 } else { to }
     prove text[from..end] == text[from..at - 1] + ['\n'] + text[at..end]
-    parts_join(text[from..at - 1], '\n', text[at..end])
   }
 }
 
@@ -35,14 +28,6 @@ pub proof fn one_line(text: [u8], from: Int, stop: Int, to: Int) {
     every at in from..stop { text[at] != '\n' }
   require stop == to or (stop == to - 1 and text[stop] == '\n')
   claim lines_of(text[from..to]) == [without_cr(text[from..stop])]
-
-  parts_one(text[from..stop], '\n')
-}
-
-pub proof fn an_empty_line_has_no_user(line: [u8], layout: Layout) {
-  claim if line.size == 0 { user_in(line, layout) is none }
-
-  prove layout.value_cells[0] != layout.group_cell, layout.width > 1
 }
 
 pub proof fn totals_join(first: [[u8]], second: [[u8]], layout: Layout) {

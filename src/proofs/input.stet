@@ -23,8 +23,6 @@ proof fn first_pieces_add_up(pieces: [Tally], parts: [[[u8]]], layout: Layout) {
   if parts.size > 0 {
     last = parts.size - 1
     first_pieces_add_up(pieces[..last], parts[..last], layout)
-    prove lines == parts[..last].flat_map(part => part) + parts[last]
-    format.totals_join(parts[..last].flat_map(part => part), parts[last], layout)
   }
 }
 
@@ -37,7 +35,6 @@ proof fn ranges_join(text: [u8], parts: [Range], start: Int, end: Int) {
 
   if parts.last() is some(last) {
     earlier = parts[..parts.size - 1]
-    prove every i in reverse 0..parts.size - 1 { parts[i].end <= last.start }
     ranges_join(text, earlier, start, last.start)
     format.lines_join(
       text,
@@ -45,7 +42,5 @@ proof fn ranges_join(text: [u8], parts: [Range], start: Int, end: Int) {
       line_start(text, last.start),
       line_start(text, end),
     )
-    prove parts.map(part => lines_in(text, part))
-      == earlier.map(part => lines_in(text, part)) + [lines_in(text, last)]
   }
 }

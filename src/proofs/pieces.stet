@@ -16,7 +16,6 @@ proof fn comes_next(earlier: [[u8]], text: [u8], from: Int, to: Int, size: Int, 
 
   format.lines_join(text, 0, from, to)
   format.lines_join(text, 0, to, size)
-  prove earlier + lines_of(text[..size]) == done + lines_of(text[to..size])
 }
 
 spec fn PieceReader.block(self) -> Block { @accumulator.block.value }
@@ -86,11 +85,6 @@ proof fn none_left_between(found: [[u8]], left: RowSet, layout: Layout, from: In
   claim every figure: Figure {
     parsed(found, left, layout, to, figure, block_rows)
       == parsed(found, left, layout, from, figure, block_rows)
-  } by {
-    prove every count in 0..=block_rows {
-      parsed(found, left, layout, to, figure, count)
-        == parsed(found, left, layout, from, figure, count)
-    }
   }
 }
 
@@ -113,10 +107,5 @@ proof fn all_parsed(found: [[u8]], left: RowSet, layout: Layout) {
   require found.size <= block_rows
   claim every figure: Figure {
     parsed(found, left, layout, block_rows, figure, block_rows) == total(found, layout, figure)
-  } by {
-    prove every count in 0..=block_rows {
-      parsed(found, left, layout, block_rows, figure, count)
-        == total(found[..min(count, found.size)], layout, figure)
-    }
   }
 }

@@ -110,9 +110,6 @@ proof fn advancing_keeps_track(job: Job, row: Int, lane: Lane) {
   if lane.position <= window_size {
     (start, inside) = (Int(job.starts[row]), inside_of(lane))
     commas = lane.commas & ~inside
-    prove every k in 0..32 {
-      has_bit(inside, k) == (has_bit(running_parity(lane.quotes), k) != (lane.quoted != 0))
-    }
 
     prove every k in 0..32 {
       has_bit(inside, k) == is_in_quotes(job.text[start..lane.position + k + 1])
@@ -120,15 +117,7 @@ proof fn advancing_keeps_track(job: Job, row: Int, lane: Lane) {
       one_more_byte(job.text, start, lane.position + k)
     }
 
-    prove every k in 0..32 {
-      has_bit(commas, k) == ends_cell(job.text, start, lane.position + k, job.ends_line)
-    } by {
-      one_more_byte(job.text, start, lane.position + k)
-      prove has_bit(commas, k) == (has_bit(lane.commas, k) and not has_bit(inside, k))
-    }
-
     mask_counts_cells(job, row, lane.position, commas, 32)
-    prove ones_below(commas, 32) == commas.count_ones()
     prove u32.wrap(i32.wrap(inside) >> 31)
       == if has_bit(inside, 31) { u32.max_value() } else { 0 } by bits
   }
@@ -220,7 +209,6 @@ proof fn last_comma_ends_the_cells(job: Job, row: Int, lane: Lane, position: Int
   }
 
   if position <= min(job.ends[row], window_size) {
-    prove lane.commas.count_ones() <= 32
     first_bits_go(lane.commas, lane.to_go - 1)
     first_bit_goes(without_first(lane.commas, lane.to_go - 1), lane.commas)
     mask_counts_cells(job, row, lane.position, lane.commas, position - lane.position)

@@ -125,3 +125,24 @@ test "a failed assignment check names no winner" with scenarios {
     expect not readout.contains("Goal")
   })
 }
+
+test "a small group that has no buyer yet isn't shown to be worse" with scenarios {
+  // If 1 user in 50 buys, 100 users have no buyer 13% of the time.
+  rows = "control,0,0,0,3,1,2500\n".repeat(38)
+    + "control,0,0,0,3,0,0\n".repeat(1862)
+    + "treatment,0,0,0,3,0,0\n".repeat(100)
+  with_tool(() => {
+    readout = run_command("--split 95:5 --protect purchases-per-user=5", input: header + rows)
+    expect readout.stdout.contains("Recommendation: wait\n")
+  })
+}
+
+test "a large group that has no buyer is" with scenarios {
+  rows = "control,0,0,0,3,1,2500\n".repeat(20)
+    + "control,0,0,0,3,0,0\n".repeat(980)
+    + "treatment,0,0,0,3,0,0\n".repeat(1000)
+  with_tool(() => {
+    readout = run_command("--protect purchases-per-user=5", input: header + rows)
+    expect readout.stdout.contains("Recommendation: stop\nA protected measure")
+  })
+}

@@ -145,3 +145,68 @@ test "a 95% interval holds the true change about 95% of the time" {
   // 380 are expected, and these limits are three standard deviations from that.
   for count in hits { expect 367 <= count <= 393 }
 }
+
+// Experiments in which the smaller group has few buyers, or may lack the rare large orders.
+// - `skew`: the standard deviation of an order's logarithm.
+// - `lift`: in the chance that a visit ends in a purchase.
+table Shape    | control: Int | treatment: Int | chance: F64 | skew: F64 | lift: Percent {
+  canary       | 475          | 25             | 0.02        | 0.5       | 0
+  worse_canary | 450          | 50             | 0.03        | 0.5       | -50
+  holdout      | 50           | 450            | 0.1         | 1.5       | 0
+  large_orders | 450          | 50             | 0.1         | 1.5       | 25
+}
+
+// One period's spending, visits and purchases. A user's habit has a mean of 3.
+fn Shape.shop(self, edit rng: random.Rng, habit: Int, lift: Percent) -> [Int; 3] {
+  var cents = 0, purchases = 0
+  for _ in 0..habit {
+    if rng.chance(@chance * (1.0 + F64(lift) / 100.0)) {
+      purchases += 1
+      cents += (2500.0 * (@skew * rng.normal()).exp()).to_int() else panic("it's finite")
+    }
+  }
+
+  [cents, habit, purchases]
+}
+
+fn Shape.simulated(self, edit rng: random.Rng, has_past: Bool) -> Experiment {
+  var experiment = Experiment {}
+  for i in 0..@control + @treatment {
+    (is_treated, habit) = (i >= @control, rng.between(1, 5))
+    before = if has_past { @shop(edit rng, habit, 0) } else { [0, 0, 0] }
+    during = @shop(edit rng, habit, if is_treated { @lift } else { 0 })
+    values = [before[0], before[1], before[2], during[0], during[1], during[2]]
+    experiment.add(User { group: if is_treated { :treatment } else { :control }, values })
+  }
+
+  experiment
+}
+
+// A miss on one side is a wrong stop, and on the other a wrong launch, so each is counted.
+test "a 95% interval seldom misses on either side, however uneven the split or rare the buyers" {
+  set_time_limit(120s)
+  (shape, has_past) = (each(Shape.all), each(false, true))
+  var rng = random.new(3), too_low = [0; 6], too_high = [0; 6], known = 0
+  for _ in 0..300 {
+    experiment = shape.simulated(edit rng, has_past)
+    for measure in Measure.all {
+      truth: Percent = if measure is :visits_per_user | :spend_per_purchase {
+        0
+      } else {
+        shape.lift
+      }
+
+      lift = estimate(experiment, measure, 95)?.lift else continue
+      too_low[Int(measure)] += Int(lift.high < truth)
+      too_high[Int(measure)] += Int(lift.low > truth)
+      known += Int(measure is :purchases_per_user)
+    }
+  }
+
+  // 7.5 are expected, and this limit is three standard deviations from that.
+  for measure in Measure.all {
+    expect max(too_low[Int(measure)], too_high[Int(measure)]) <= 15
+  }
+
+  expect known >= 270
+}

@@ -17,8 +17,8 @@
 3. I'm never told to launch while a protected measure is shown to be worse than its margin.
 4. I'm told to launch when all my criteria are met, and only then.
 5. A row that can't be read stops the readout and is named. It's never skipped or guessed at.
-6. A 95% interval holds the true change about 95% of the time, and too little data gives no
-   interval instead of a confident one.
+6. A 95% interval holds the true change about 95% of the time, or more often where the data are
+   thin. Too little data gives a wide interval or none, and never a confident one.
 
 ## Other rules that a user would notice
 - There are exactly two groups, whose names match case and all. Any other group is a bad line.

@@ -76,12 +76,14 @@ The first of these that applies is the recommendation:
 
 ## The method
 Each total is adjusted by a regression on earlier spending, visits and purchases (CUPED). Errors come
-from the delta method and Student's t, and a lift's interval is Fieller's.
+from the delta method and Student's t, and a lift's interval is Fieller's. A small group can lack
+the rare buyers or large orders by chance, so each interval is widened, if need be, to cover the one
+that the spread of both groups together gives.
 
 The intervals are for one look at a large sample. Set `--min-users` to the size that you planned,
-and raise `--confidence` if you'll act on repeated looks. With very skewed spending and an uneven
-split they can be too narrow: with some 50 buyers in the smaller group of a 90:10 split, a 95%
-interval missed 9% of the time.
+and raise `--confidence` if you'll act on repeated looks. On an uneven split with few buyers in the
+smaller group they're wider than they need be: with some 50 buyers there and very skewed spending, a
+95% interval missed about 1% of the time or less.
 
 ## Speed
 Rows are parsed 64 at a time, with a row in each byte of a vector, and summed in vector lanes, on all

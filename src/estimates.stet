@@ -40,7 +40,7 @@ fn estimate(experiment: Experiment, measure: Measure, confidence: Confidence) ->
   unadjusted = try compare(Regression.on([], control, treatment), measure)
 
   t = student.critical_value(1.0 - F64(confidence) / 100.0, adjusted.degrees_of_freedom)
-  (variance, raw_variance) = (adjusted.variance_of_gap(1.0), unadjusted.variance_of_gap(1.0))
+  (variance, raw_variance) = (adjusted.variance_of_change(), unadjusted.variance_of_change())
   Estimate {
     control: adjusted.control,
     treatment: adjusted.treatment,
@@ -84,12 +84,14 @@ fn effective_size(group: Moments, weight: Mix) -> F64 {
 }
 
 // The two groups' levels, and their errors.
+// - `pooled_variance`: the change's variance if both groups had the spread of all the users.
 type Comparison {
   control: F64,
   treatment: F64,
   control_variance: F64,
   treatment_variance: F64,
   covariance: F64,
+  pooled_variance: F64,
   degrees_of_freedom: F64,
 }
 
@@ -107,12 +109,14 @@ fn compare(regression: Regression, measure: Measure) -> Comparison? {
     control_variance: 0.0,
     treatment_variance: 0.0,
     covariance: 0.0,
+    pooled_variance: 0.0,
     degrees_of_freedom: min(control.degrees_of_freedom, treatment.degrees_of_freedom),
   }
 
   control_share = regression.share(regression.control)
   comparison.add_error_from(
     regression.control,
+    control_share,
     control.variance_factor * regression.slope_penalty(),
     on_control: control.influence.plus(control_share - 1.0, control_fit),
     on_treatment: Mix.zero().plus(control_share, treatment_fit),
@@ -121,6 +125,7 @@ fn compare(regression: Regression, measure: Measure) -> Comparison? {
   treatment_share = regression.share(regression.treatment)
   comparison.add_error_from(
     regression.treatment,
+    treatment_share,
     treatment.variance_factor * regression.slope_penalty(),
     on_control: Mix.zero().plus(treatment_share, control_fit),
     on_treatment: treatment.influence.plus(treatment_share - 1.0, treatment_fit),
@@ -132,6 +137,7 @@ fn compare(regression: Regression, measure: Measure) -> Comparison? {
 fn Comparison.add_error_from(
   edit self,
   group: Moments,
+  share: F64,
   factor: F64,
   on_control: Mix,
   on_treatment: Mix,
@@ -139,25 +145,48 @@ fn Comparison.add_error_from(
   @control_variance += factor * group.scatter(on_control, on_control)
   @treatment_variance += factor * group.scatter(on_treatment, on_treatment)
   @covariance += factor * group.scatter(on_control, on_treatment)
+
+  on_change = on_treatment.plus(-1.0, on_control)
+  @pooled_variance += factor * max(0.0, group.scatter(on_change, on_change)) * share / (1.0 - share)
 }
+
+// A small group that happens to lack the rare buyers or large orders has both too low a level and
+// too low a spread. So its own spread can widen an interval, but can't narrow it.
+fn Comparison.variance_of_change(self) -> F64 { max(@variance_of_gap(1.0), @pooled_variance) }
 
 // The variance of treatment - ratio * control. Rounding can take a true 0 just below 0.
 fn Comparison.variance_of_gap(self, ratio: F64) -> F64 {
   max(0.0, @treatment_variance - 2.0 * ratio * @covariance + ratio * ratio * @control_variance)
 }
 
-// Fieller's interval: the ratios for which treatment - ratio * control is within t standard errors
-// of 0. Its ends are rounded outward, so the decision goes by the very numbers that are printed,
-// and a float's last digits can't make a winner.
+// Covers the intervals by both spreads. Its ends are rounded outward, so the decision goes by the
+// very numbers that are printed, and a float's last digits can't make a winner.
 fn Comparison.lift(self, t: F64) -> Lift? {
+  (own_low, own_high) = try @ratios_by_own_spread(t)
+  (pooled_low, pooled_high) = @ratios_by_pooled_spread(t)
+  Lift {
+    low: try Percent.from_float(100.0 * (min(own_low, pooled_low) - 1.0), :floor),
+    high: try Percent.from_float(100.0 * (max(own_high, pooled_high) - 1.0), :ceiling),
+  }
+}
+
+// Fieller's interval: the ratios for which treatment - ratio * control is within t standard errors
+// of 0. Returns none unless the control group's level is clearly above 0.
+fn Comparison.ratios_by_own_spread(self, t: F64) -> (F64, F64)? {
   steadiness = @control * @control - t * t * @control_variance
   if @control <= 0.0 or steadiness <= 0.0 { return none }
 
   ratio = @treatment / @control
   skew = t * t * (ratio * @control_variance - @covariance)
   reach = (skew * skew + steadiness * t * t * @variance_of_gap(ratio)).sqrt()
-  Lift {
-    low: try Percent.from_float(100.0 * (ratio - 1.0 + (skew - reach) / steadiness), :floor),
-    high: try Percent.from_float(100.0 * (ratio - 1.0 + (skew + reach) / steadiness), :ceiling),
-  }
+  (ratio + (skew - reach) / steadiness, ratio + (skew + reach) / steadiness)
+}
+
+// The score interval for a ratio of rates: the same test, with ratio * `pooled_variance` as the
+// variance. It still has a width when the treatment group has no buyer.
+fn Comparison.ratios_by_pooled_spread(self, t: F64) -> (F64, F64) {
+  ratio = @treatment / @control
+  shift = t * t * @pooled_variance / (2.0 * @control * @control)
+  reach = (shift * (shift + 2.0 * ratio.abs())).sqrt()
+  (ratio + shift - reach, ratio + shift + reach)
 }

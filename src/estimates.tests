@@ -25,8 +25,24 @@ test "with no earlier behavior it's a t interval, worked by hand" {
   expect found.half_width.is_near(43.89945, 1e-4)
   expect found.variance_cut == 0.0
 
-  // (150 - 100 r)² = t² (200 + 50 r²) has the roots 1.05598 and 2.06428.
-  expect found.lift == Lift { low: 5.59, high: 106.43 }
+  // By each group's own spread, (150 - 100 r)² = t² (200 + 50 r²) has the roots 1.05598 and
+  // 2.06428. By the pooled spread, (150 - 100 r)² = t² 250 r has 1.05013 and 2.14258, which are
+  // wider.
+  expect found.lift == Lift { low: 5.01, high: 114.26 }
+}
+
+test "a small group's own spread can widen an interval, but can't narrow it" {
+  // The steady group's variance is 4 and the other's is 400, so t is 4.302653.
+  steady = [98, 98, 98, 98, 100, 102, 102, 102, 102]
+  widened = estimated(spenders(steady, [130, 150, 170]), :spend_per_user)
+  expect widened.half_width.is_near(4.302653 * (4.0 / 9.0 + 400.0 / 3.0).sqrt(), 1e-4)
+
+  // (150 - 100 r)² = t² (400 / 3 + 4 r² / 9) has the roots 1.00234 and 2.00013.
+  expect widened.lift == Lift { low: 0.23, high: 100.02 }
+
+  // The pooled variance is (9 * 4 + 3 * 0) / 12.
+  pooled = estimated(spenders(steady, [150, 150, 150]), :spend_per_user)
+  expect pooled.half_width.is_near(4.302653 * (3.0 / 9.0 + 3.0 / 3.0).sqrt(), 1e-4)
 }
 
 test "too little data gives no estimate" {

@@ -226,3 +226,35 @@ test "a 95% interval seldom misses on either side, however uneven the split or r
 
   expect known >= 270
 }
+
+test "a price that hasn't changed has a lift of just 0" {
+  var experiment = Experiment {}
+  for i in 0..400 {
+    (before, during) = (i % 3, i % 7 % 3)
+    values = [999 * before, 2 + i % 5, before, 999 * during, 5, during]
+    experiment.add_users(Group.all[i % 2], 1, values)
+  }
+
+  expect estimated(experiment, :spend_per_purchase).lift == Lift { low: 0, high: 0 }
+}
+
+// Each group has 100 ordinary users, and one who spent this much both before and during.
+fn with_outliers(seed: Int, cents: Int) -> Experiment {
+  var rng = random.new(seed), experiment = Experiment {}
+  for i in 0..200 {
+    experiment.add_users(Group.all[i % 2], 1, [rng.below(5000), 1, 1, rng.below(5000), 1, 1])
+  }
+
+  for group in Group.all { experiment.add_users(group, 1, [cents, 1, 1, cents, 1, 1]) }
+  experiment
+}
+
+test "a placeholder of thirteen nines doesn't make the change certain" {
+  expect estimated(with_outliers(1, 9_999_999_999_999), :spend_per_user).half_width > 400.0
+}
+
+test "two buyers among 49 users are still two" {
+  var experiment = spenders([900, 950], [900, 950])
+  for group in Group.all { experiment.add_users(group, 47, [0, 0, 0, 0, 1, 0]) }
+  expect estimate(experiment, :spend_per_purchase, 95) is not none
+}

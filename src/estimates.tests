@@ -258,3 +258,43 @@ test "two buyers among 49 users are still two" {
   for group in Group.all { experiment.add_users(group, 47, [0, 0, 0, 0, 1, 0]) }
   expect estimate(experiment, :spend_per_purchase, 95) is not none
 }
+
+// With two prices the lift is only exact if there's no past, since the groups share their slopes.
+test "a lift that's exact is printed exactly" (seed: u16, dollars: u8, rise: u8) {
+  has_past = each(true, false)
+  (price, percent) = (100 * (1 + Int(dollars)), if has_past { 0 } else { Int(rise) - 99 })
+  var rng = random.new(seed), experiment = Experiment {}
+  for i in 0..200 {
+    (before, during) = (if has_past { rng.below(3) } else { 0 }, rng.below(3))
+    cents = during * if i % 2 == 0 { price } else { price * (100 + percent) / 100 }
+    values = [price * before, before * rng.between(1, 9), before, cents, 5, during]
+    experiment.add_users(Group.all[i % 2], 1, values)
+  }
+
+  exact = Percent.read("{percent}") else panic("it's a whole number")
+  expect estimated(experiment, :spend_per_purchase).lift == Lift { low: exact, high: exact }
+}
+
+// The adjustment takes all of an outlier's spending away, so its size makes next to no difference.
+test "rounding never narrows the change's interval, however large the outliers" (seed: u16) {
+  usual = estimated(with_outliers(seed, 100_000_000), :spend_per_user)
+  for digits in 9..=18 {
+    found = estimated(with_outliers(seed, 10.pow(digits) - 1), :spend_per_user)
+    shift = (found.treatment - found.control) - (usual.treatment - usual.control)
+    expect found.half_width - shift.abs() > 0.99 * usual.half_width
+  }
+}
+
+test "nor does it when every user's spending is huge" (digits: u8) {
+  base = 10.pow(Int(digits) % 19)
+  experiment = spenders([base, base + 1, base + 2], [base + 50, base + 51, base + 52])
+  found = estimated(experiment, :spend_per_user)
+  expect (found.treatment - found.control - 50.0).abs() <= found.half_width
+}
+
+test "users who bought nothing don't move the edge of too little data" (others: u8) {
+  buyers = each(1, 2)
+  var experiment = spenders([900, 950][..buyers], [900, 950][..buyers])
+  for group in Group.all { experiment.add_users(group, others, [0, 0, 0, 0, 1, 0]) }
+  expect (estimate(experiment, :spend_per_purchase, 95) is none) == (buyers == 1)
+}

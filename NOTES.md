@@ -27,11 +27,12 @@
 - A number is whole and fits in 64 bits. An empty cell is refused, and isn't taken for 0.
 - More is better for every measure.
 - Percentages have at most two decimal places. A lift's interval is rounded outward to two, and the
-  decision goes by the rounded ends that are printed.
+  decision goes by the rounded ends that are printed. An end within 0.0001 of a hundredth is on it.
+- Amounts of some thirteen digits or more can widen an interval, to allow for rounding.
 - An earlier column that's constant, or follows from the others, is left out of the adjustment.
 - A measure shows "too little data" unless each group has two more users than there are earlier
-  columns in use. For a ratio that's the effective number of users in its denominator, so one or two
-  buyers give no spend per purchase.
+  columns in use. For a ratio that's the effective number of users in its denominator, so a single
+  buyer gives no spend per purchase.
 - A lift is "unknown" unless the control group's level is clearly above 0. A criterion on a measure
   with an unknown lift or too little data is unclear, so it blocks a launch.
 - After a failed assignment check the estimates are still printed, with a warning, but the criteria

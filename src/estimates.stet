@@ -46,7 +46,7 @@ fn estimate(experiment: Experiment, measure: Measure, confidence: Confidence) ->
     treatment: adjusted.treatment,
     half_width: t * variance.sqrt(),
     lift: adjusted.lift(t),
-    variance_cut: if raw_variance > 0.0 { 1.0 - variance / raw_variance } else { none },
+    variance_cut: if unadjusted.has_spread() { 1.0 - variance / raw_variance } else { none },
   }
 }
 
@@ -66,7 +66,10 @@ fn level_in(group: Moments, regression: Regression, measure: Measure) -> Level? 
 
     value /= divisor
     influence = Mix.zero().plus(1.0 / divisor, numerator).plus(-value / divisor, denominator)
-    effective_users = effective_size(group, denominator)
+
+    // Spend per purchase rests on the buyers alone, and with one buyer among a million users it
+    // would otherwise seem to be known exactly.
+    effective_users = group.effective_size(column)
   }
 
   degrees_of_freedom = effective_users - 1.0 - F64(regression.slope_count())
@@ -76,15 +79,9 @@ fn level_in(group: Moments, regression: Regression, measure: Measure) -> Level? 
   Level { value, influence, degrees_of_freedom, variance_factor }
 }
 
-// Kish's effective sample size. Spend per purchase rests on the buyers alone, and with one buyer
-// among a million users it would otherwise seem to be known exactly.
-fn effective_size(group: Moments, weight: Mix) -> F64 {
-  total = group.mean(weight) * group.users
-  total * total / (group.scatter(weight, weight) + total * group.mean(weight))
-}
-
 // The two groups' levels, and their errors.
 // - `pooled_variance`: the change's variance if both groups had the spread of all the users.
+// - `rounding`: how much of the change's variance is there to allow for rounding.
 type Comparison {
   control: F64,
   treatment: F64,
@@ -92,6 +89,7 @@ type Comparison {
   treatment_variance: F64,
   covariance: F64,
   pooled_variance: F64,
+  rounding: F64,
   degrees_of_freedom: F64,
 }
 
@@ -110,6 +108,7 @@ fn compare(regression: Regression, measure: Measure) -> Comparison? {
     treatment_variance: 0.0,
     covariance: 0.0,
     pooled_variance: 0.0,
+    rounding: 0.0,
     degrees_of_freedom: min(control.degrees_of_freedom, treatment.degrees_of_freedom),
   }
 
@@ -142,22 +141,35 @@ fn Comparison.add_error_from(
   on_control: Mix,
   on_treatment: Mix,
 ) {
-  @control_variance += factor * group.scatter(on_control, on_control)
-  @treatment_variance += factor * group.scatter(on_treatment, on_treatment)
+  // Rounding counts as error, so it can only widen an interval. It's doubled to cover the
+  // covariance.
+  control_rounding = 2.0 * group.rounding(on_control)
+  treatment_rounding = 2.0 * group.rounding(on_treatment)
+  @control_variance += factor * (group.scatter(on_control, on_control) + control_rounding)
+  @treatment_variance += factor * (group.scatter(on_treatment, on_treatment) + treatment_rounding)
   @covariance += factor * group.scatter(on_control, on_treatment)
 
   on_change = on_treatment.plus(-1.0, on_control)
-  @pooled_variance += factor * max(0.0, group.scatter(on_change, on_change)) * share / (1.0 - share)
+  change_scatter = group.scatter(on_change, on_change) + group.rounding(on_change)
+  @pooled_variance += factor * change_scatter * share / (1.0 - share)
+  @rounding += factor * (control_rounding + treatment_rounding)
 }
 
 // A small group that happens to lack the rare buyers or large orders has both too low a level and
 // too low a spread. So its own spread can widen an interval, but can't narrow it.
 fn Comparison.variance_of_change(self) -> F64 { max(@variance_of_gap(1.0), @pooled_variance) }
 
-// The variance of treatment - ratio * control. Rounding can take a true 0 just below 0.
+// Whether the users differ by more than rounding could account for.
+fn Comparison.has_spread(self) -> Bool { @variance_of_gap(1.0) > 2.0 * @rounding }
+
+// The variance of treatment - ratio * control.
 fn Comparison.variance_of_gap(self, ratio: F64) -> F64 {
-  max(0.0, @treatment_variance - 2.0 * ratio * @covariance + ratio * ratio * @control_variance)
+  @treatment_variance - 2.0 * ratio * @covariance + ratio * ratio * @control_variance
 }
+
+// An end that's this close to a hundredth of a percent is on it. That's more than the allowance for
+// rounding comes to, so a lift of exactly 0 meets a margin of 0.
+const percent_slack = 0.0001
 
 // Covers the intervals by both spreads. Its ends are rounded outward, so the decision goes by the
 // very numbers that are printed, and a float's last digits can't make a winner.
@@ -165,8 +177,11 @@ fn Comparison.lift(self, t: F64) -> Lift? {
   (own_low, own_high) = try @ratios_by_own_spread(t)
   (pooled_low, pooled_high) = @ratios_by_pooled_spread(t)
   Lift {
-    low: try Percent.from_float(100.0 * (min(own_low, pooled_low) - 1.0), :floor),
-    high: try Percent.from_float(100.0 * (max(own_high, pooled_high) - 1.0), :ceiling),
+    low: try Percent.from_float(100.0 * (min(own_low, pooled_low) - 1.0) + percent_slack, :floor),
+    high: try Percent.from_float(
+      100.0 * (max(own_high, pooled_high) - 1.0) - percent_slack,
+      :ceiling,
+    ),
   }
 }
 

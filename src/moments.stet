@@ -26,6 +26,7 @@ pub type Moments {
   pub readonly users: F64,
   means: [F64; column_count],
   scatters: [[F64; column_count]; column_count],
+  effective_sizes: [F64; column_count],
 }
 
 // Returns none for an empty group.
@@ -33,8 +34,12 @@ pub fn Moments.of(sums: Sums) -> Moments? {
   if sums.users == 0 { return none }
 
   var means = [0.0; column_count], scatters = [[0.0; column_count]; column_count]
+  var effective_sizes = [0.0; column_count]
   for a in Column.all {
     means[Int(a)] = per_user(sums.total(a), sums)
+
+    // A column of zeros has no users in effect.
+    effective_sizes[Int(a)] = sums.total(a).pow(2).divide_to_float(sums.product(a, a)) else 0.0
     for b in Column.all {
       // In floats, this subtraction could cancel every digit.
       scaled = sums.product(a, b).mul_int(sums.users).sub(sums.total(a).mul(sums.total(b)))
@@ -42,7 +47,7 @@ pub fn Moments.of(sums: Sums) -> Moments? {
     }
   }
 
-  Moments { users: F64(sums.users), means, scatters }
+  Moments { users: F64(sums.users), means, scatters, effective_sizes }
 }
 
 fn per_user(amount: Integer, sums: Sums) -> F64 {
@@ -58,6 +63,23 @@ pub fn Moments.scatter(self, a: Mix, b: Mix) -> F64 {
   for i in 0..column_count { scatter += a.weights[i] * dot(@scatters[i], b) }
   scatter
 }
+
+// The most that rounding can take from the mix's scatter, or add to it, plus the scatter that would
+// make its mean as uncertain as rounding does. It matters where large terms cancel.
+pub fn Moments.rounding(self, mix: Mix) -> F64 {
+  var spread = 0.0, total = 0.0
+  for i, weight in mix.weights {
+    spread += weight.abs() * @scatters[i][i].sqrt()
+    total += (weight * @means[i]).abs() * @users
+  }
+
+  // A term of `scatter` is rounded up to 13 times, each by at most half of epsilon.
+  error = 8.0 * F64.epsilon()
+  error * spread * spread + (error * total).powi(2)
+}
+
+// Kish's effective sample size, with the column as the users' weights.
+pub fn Moments.effective_size(self, column: Column) -> F64 { @effective_sizes[Int(column)] }
 
 fn dot(values: [F64; column_count], mix: Mix) -> F64 {
   var sum = 0.0

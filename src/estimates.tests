@@ -298,3 +298,18 @@ test "users who bought nothing don't move the edge of too little data" (others: 
   for group in Group.all { experiment.add_users(group, others, [0, 0, 0, 0, 1, 0]) }
   expect (estimate(experiment, :spend_per_purchase, 95) is none) == (buyers == 1)
 }
+
+test "a few users who happen to be alike give no estimate" {
+  expect estimate(spenders([200, 200], [100, 100]), :spend_per_user, 95) is none
+
+  // Three buyers in each group chose the usual product.
+  var experiment = spenders([999, 999, 999], [999, 999, 999])
+  for group in Group.all { experiment.add_users(group, 1000, [0, 0, 0, 0, 1, 0]) }
+  expect estimate(experiment, :spend_per_purchase, 95) is none
+}
+
+test "nor do any number of users if none has bought" {
+  var experiment = Experiment {}
+  for group in Group.all { experiment.add_users(group, 1000, [0, 0, 0, 0, 1, 0]) }
+  expect estimate(experiment, each(:spend_per_user, :purchases_per_visit), 95) is none
+}

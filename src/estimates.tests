@@ -313,3 +313,33 @@ test "nor do any number of users if none has bought" {
   for group in Group.all { experiment.add_users(group, 1000, [0, 0, 0, 0, 1, 0]) }
   expect estimate(experiment, each(:spend_per_user, :purchases_per_visit), 95) is none
 }
+
+// The chance that exactly `count` of the users do something that each does with this chance.
+fn binomial(count: Int, users: Int, chance: F64) -> F64 {
+  var ways = 1.0
+  for i in 0..count { ways *= F64(users - i) / F64(i + 1) }
+  ways * chance.powi(count) * (1.0 - chance).powi(users - count)
+}
+
+// Each user spends 0 or 100, or else 100 or 200. This goes through every outcome.
+test "with a handful of users, an interval is wide enough or isn't given" {
+  (control, treatment) = each((2, 2), (2, 3), (3, 3), (4, 4), (2, 8), (8, 3), (6, 6))
+  (control_chance, treatment_chance) = each((0.5, 0.5), (0.3, 0.3), (0.1, 0.2), (0.8, 0.9))
+  base = each(0, 100)
+  truth = 100.0 * (treatment_chance - control_chance)
+  var missed = 0.0
+  for a in 0..=control {
+    for b in 0..=treatment {
+      experiment = spenders(
+        List.filled_by(control, i => base + 100 * Int(i < a)),
+        List.filled_by(treatment, i => base + 100 * Int(i < b)),
+      )
+      found = estimate(experiment, :spend_per_user, 95) else continue
+      if (found.treatment - found.control - truth).abs() > found.half_width {
+        missed += binomial(a, control, control_chance) * binomial(b, treatment, treatment_chance)
+      }
+    }
+  }
+
+  expect missed <= 0.05
+}

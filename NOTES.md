@@ -33,6 +33,8 @@
 - A measure shows "too little data" unless each group has two more users than there are earlier
   columns in use. For a ratio that's the effective number of users in its denominator, so a single
   buyer gives no spend per purchase.
+- It shows that too if it's 0 for everyone, or if no user differs from the rest of their group after
+  the adjustment, as with a fixed price, and a group has fewer than 30 users (or effective users).
 - A lift is "unknown" unless the control group's level is clearly above 0. A criterion on a measure
   with an unknown lift or too little data is unclear, so it blocks a launch.
 - After a failed assignment check the estimates are still printed, with a warning, but the criteria

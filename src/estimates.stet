@@ -32,12 +32,23 @@ pub fn Findings.lift(self, measure: Measure) -> Lift? { @estimates[Int(measure)]
 
 const earlier_behavior: List<Column> = [:spend_cents_before, :visits_before, :purchases_before]
 
+// If a tenth of all users differed from the rest, a group of this many would show it 95% of the
+// time.
+const least_alike_users = 30.0
+
 // Returns none if there's too little data.
 fn estimate(experiment: Experiment, measure: Measure, confidence: Confidence) -> Estimate? {
   control = try Moments.of(experiment.control)
   treatment = try Moments.of(experiment.treatment)
   adjusted = try compare(Regression.on(earlier_behavior, control, treatment), measure)
   unadjusted = try compare(Regression.on([], control, treatment), measure)
+
+  // With no spread the interval is a single point. That's right for a fixed price, but not if a few
+  // users are alike by chance, or if nobody has bought yet.
+  is_all_zero = unadjusted.control == 0.0 and unadjusted.treatment == 0.0
+  if not adjusted.has_spread() and (adjusted.fewest_users < least_alike_users or is_all_zero) {
+    return none
+  }
 
   t = student.critical_value(1.0 - F64(confidence) / 100.0, adjusted.degrees_of_freedom)
   (variance, raw_variance) = (adjusted.variance_of_change(), unadjusted.variance_of_change())
@@ -53,7 +64,13 @@ fn estimate(experiment: Experiment, measure: Measure, confidence: Confidence) ->
 // A measure in one group.
 // - `influence`: how a small change in the group's means moves the level, to first order.
 // - `variance_factor`: turns a scatter in this group into the variance of a mean.
-type Level { value: F64, influence: Mix, degrees_of_freedom: F64, variance_factor: F64 }
+type Level {
+  value: F64,
+  influence: Mix,
+  effective_users: F64,
+  degrees_of_freedom: F64,
+  variance_factor: F64,
+}
 
 fn level_in(group: Moments, regression: Regression, measure: Measure) -> Level? {
   numerator = Mix.of(measure.numerator)
@@ -76,12 +93,13 @@ fn level_in(group: Moments, regression: Regression, measure: Measure) -> Level? 
   if degrees_of_freedom < 1.0 { return none }
 
   variance_factor = effective_users / degrees_of_freedom / (group.users * group.users)
-  Level { value, influence, degrees_of_freedom, variance_factor }
+  Level { value, influence, effective_users, degrees_of_freedom, variance_factor }
 }
 
 // The two groups' levels, and their errors.
 // - `pooled_variance`: the change's variance if both groups had the spread of all the users.
 // - `rounding`: how much of the change's variance is there to allow for rounding.
+// - `fewest_users`: the effective number of users in the group that has fewer.
 type Comparison {
   control: F64,
   treatment: F64,
@@ -90,6 +108,7 @@ type Comparison {
   covariance: F64,
   pooled_variance: F64,
   rounding: F64,
+  fewest_users: F64,
   degrees_of_freedom: F64,
 }
 
@@ -109,6 +128,7 @@ fn compare(regression: Regression, measure: Measure) -> Comparison? {
     covariance: 0.0,
     pooled_variance: 0.0,
     rounding: 0.0,
+    fewest_users: min(control.effective_users, treatment.effective_users),
     degrees_of_freedom: min(control.degrees_of_freedom, treatment.degrees_of_freedom),
   }
 

@@ -78,7 +78,7 @@ test "there's no percentage of a level that may be 0, or is below it" {
 
 test "rounding makes no winner of users who did just what they did before" (seed: u16) {
   var rng = random.new(seed), experiment = Experiment {}
-  for i in 0..40 {
+  for i in 0..100 {
     (cents, visits, purchases) = (rng.between(500, 999), rng.between(5, 9), rng.between(1, 3))
     experiment.add_users(Group.all[i % 2], 1, [cents, visits, purchases, cents, visits, purchases])
   }
@@ -287,7 +287,8 @@ test "rounding never narrows the change's interval, however large the outliers" 
 
 test "nor does it when every user's spending is huge" (digits: u8) {
   base = 10.pow(Int(digits) % 19)
-  experiment = spenders([base, base + 1, base + 2], [base + 50, base + 51, base + 52])
+  control = List.filled_by(30, i => base + i % 3)
+  experiment = spenders(control, control.map(cents => cents + 50))
   found = estimated(experiment, :spend_per_user)
   expect (found.treatment - found.control - 50.0).abs() <= found.half_width
 }
@@ -308,7 +309,14 @@ test "a few users who happen to be alike give no estimate" {
   expect estimate(experiment, :spend_per_purchase, 95) is none
 }
 
-test "nor do any number of users if none has bought" {
+test "users who are all alike give one once each group has 30" {
+  (control, treatment) = (each(29, 30), each(29, 30))
+  experiment = spenders(List.filled(control, 999), List.filled(treatment, 1299))
+  found = estimate(experiment, each(:spend_per_user, :spend_per_purchase), 95)
+  expect (found is not none) == (control == 30 and treatment == 30)
+}
+
+test "there's none while nobody has bought" {
   var experiment = Experiment {}
   for group in Group.all { experiment.add_users(group, 1000, [0, 0, 0, 0, 1, 0]) }
   expect estimate(experiment, each(:spend_per_user, :purchases_per_visit), 95) is none

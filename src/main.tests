@@ -1,5 +1,6 @@
 // These tests run the real main on a simulated machine.
-import server/scenarios { CommandResult, run_command }
+import sim
+import server/scenarios { CommandResult, run_command, write_file }
 
 const header =
   "group,visits_before,purchases_before,spend_cents_before,visits,purchases,spend_cents\n"
@@ -144,5 +145,26 @@ test "a large group that has no buyer is" with scenarios {
   with_tool(() => {
     readout = run_command("--protect purchases-per-user=5", input: header + rows)
     expect readout.stdout.contains("Recommendation: stop\nA protected measure")
+  })
+}
+
+// These take more than one read.
+fn export(cents: Int, pairs: Size = 4000) -> Text {
+  header + "control,1,1,1,1,1,{cents}\ntreatment,1,1,1,1,1,{cents}\n".repeat(pairs)
+}
+
+test "an export that's written again while it's read isn't mixed with the new one" with scenarios {
+  with_tool(() => {
+    write_file("users.csv", export(100))
+    (result, _) = sim.pause_at_file_operation(
+      each(1..=12),
+      1m,
+      () => run_command("users.csv"),
+      _ => write_file("users.csv", export(200)),
+    )
+
+    spending = result.stdout.lines().first_where(line => line.starts_with("spend_cents "))
+    expect result.exit_code == 2
+      or spending?.words().list() is some([_, "400,000", "400,000"] | [_, "800,000", "800,000"])
   })
 }

@@ -168,3 +168,32 @@ test "an export that's written again while it's read isn't mixed with the new on
       or spending?.words().list() is some([_, "400,000", "400,000"] | [_, "800,000", "800,000"])
   })
 }
+
+test "however and whenever a file changes, the run reads one version or gives up" with scenarios {
+  earlier = export(100)
+  later = each(
+    export(200),
+    export(2000),
+    export(20, 5000),
+    export(200, 10),
+    earlier + "control,1,1,1,1,1,1\n",
+    earlier.replace("purchases,spend_cents\n", "spend_cents,purchases\n").replace("1,100", "100,1"),
+    "",
+  )
+  operation = each(1..=16)
+  with_tool(() => {
+    write_file("users.csv", earlier)
+    (result, change) = sim.pause_at_file_operation(
+      operation,
+      1m,
+      () => run_command("users.csv"),
+      _ => write_file("users.csv", later),
+    )
+
+    if operation == 16 { expect change is none }  // So no operation was left out.
+
+    expect (change is not none and result.exit_code == 2 and result.stdout == "")
+      or result == run_command("", input: earlier)
+      or result == run_command("", input: later)
+  })
+}

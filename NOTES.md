@@ -24,6 +24,8 @@
 - There are exactly two groups, whose names match case and all. Any other group is a bad line.
 - A row is one line, ending with LF or CR LF. A cell may be in quotes and hold commas, but not a line
   break. Empty lines are skipped, and cells aren't trimmed.
+- A file that changes during the run, even by growing, is refused with exit code 2. That's seen by
+  its size and its time.
 - A number is whole and fits in 64 bits. An empty cell is refused, and isn't taken for 0.
 - More is better for every measure.
 - Percentages have at most two decimal places. A lift's interval is rounded outward to two, and the

@@ -53,7 +53,7 @@ The file, or standard input, has a header that names these columns in any order.
 | `visits_before`, `purchases_before`, `spend_cents_before` | the same before it, or 0 for a new user |
 
 The exit code is 0 for any readout, 1 for a line that can't be read, 2 for a wrong option or a file
-that can't be read, and 3 if output was lost.
+that can't be read or changes during the run, and 3 if output was lost.
 
 ## Your criteria
 | Option | Meaning | Default |

@@ -28,6 +28,25 @@ pub fn add_up(path: Path?, names: GroupNames, sizes: Sizes = Sizes {}) -> Experi
   }
 
   opened = if path is some(name) { io.open(name) } else { io.open_stdin() }
+  file = opened else return read_and_add_up(none, names, sizes)
+
+  // A change can also make a good line look bad.
+  at_start = file.stat()
+  experiment = read_and_add_up(opened, names, sizes) catch BadLine(bad) {
+    refuse_if_changed(file, at_start)
+    fail bad
+  }
+
+  refuse_if_changed(file, at_start)
+  experiment
+}
+
+// A pipe's time changes with every write, so only a regular file is checked.
+fn refuse_if_changed(file: io.File, at_start: io.Stat) {
+  if at_start.kind is :file and file.stat() != at_start { fail file.error(:changed) }
+}
+
+fn read_and_add_up(opened: io.File?, names: GroupNames, sizes: Sizes) -> Experiment {
   var reader = if opened is some(file) { file.reader() } else { io.stdin() }
   header = reader.read_line() else fail BadLine { line: 1, problem: :no_header }
   layout = Layout.from_header(header, names) catch problem { fail BadLine { line: 1, problem } }

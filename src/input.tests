@@ -92,3 +92,8 @@ test "a read that fails never gives the sums of part of the input" {
     expect experiment == expected
   })
 }
+
+test "an empty line before the header is skipped" {
+  expect add_up(provide("\n{header}\ncontrol,1,2,3,4,5,6,\n", true), GroupNames {}).control.users
+    == 1
+}

@@ -97,3 +97,19 @@ test "an empty line before the header is skipped" {
   expect add_up(provide("\n{header}\ncontrol,1,2,3,4,5,6,\n", true), GroupNames {}).control.users
     == 1
 }
+
+test "empty lines anywhere change nothing but a bad line's number" (gaps: [List<Bool>; 4]) {
+  (is_file, sizes) = each(ways)
+  empty = gaps.map(gap => gap.map(has_cr => Text(if has_cr { "\r\n" } else { "\n" })).join(""))
+  spaced = "{empty[0]}{header}\n{empty[1]}control,1,2,3,4,5,6,\n{empty[2]}"
+  var expected = Experiment {}
+  expected.add(User { group: :control, values: [1, 2, 3, 4, 5, 6] })
+  expect add_up(provide(spaced, is_file), GroupNames {}, sizes) == expected
+
+  (text, line, problem) = each(
+    ("{spaced}bad\n{empty[3]}", spaced.count("\n") + 1, rows.Problem.wrong_width(1, 8)),
+    ("{empty[0]}bad\n{empty[1]}", gaps[0].size + 1, rows.Problem.missing_column("group")),
+    (empty[0], 1, rows.Problem.no_header),
+  )
+  expect add_up(provide(text, is_file), GroupNames {}, sizes) fails BadLine { line, problem }
+}

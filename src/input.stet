@@ -48,18 +48,34 @@ fn refuse_if_changed(file: io.File, at_start: io.Stat) {
 
 fn read_and_add_up(opened: io.File?, names: GroupNames, sizes: Sizes) -> Experiment {
   var reader = if opened is some(file) { file.reader() } else { io.stdin() }
-  header = reader.read_line() else fail BadLine { line: 1, problem: :no_header }
-  layout = Layout.from_header(header, names) catch problem { fail BadLine { line: 1, problem } }
+  (header, header_line) = read_header(edit reader)
+  layout = Layout.from_header(header, names) catch problem {
+    fail BadLine { line: header_line, problem }
+  }
+
   plan = Plan.of(layout)
 
   // Some special files hold more than the size that they report.
-  total = if opened is some(file) and reader.size() is some(size) and size >= reader.position() {
+  total = (if opened is some(file) and reader.size() is some(size) and size >= reader.position() {
     add_up_file(file, Range { start: reader.position(), end: size }, plan, sizes)
   } else {
     add_up_stream(Source.after(reader, sizes.piece), opened, plan).0
+  }) catch BadLine(bad) {
+    fail BadLine { ..bad, line: header_line + bad.line }
   }
 
   total.experiment
+}
+
+// Returns the first line that isn't empty, and its number.
+fn read_header(edit reader: io.Reader) -> (List<u8>, Int) {
+  var number = 1
+  while reader.read_line() is some(line) {
+    if not line.is_empty() { return (line, number) }
+    number += 1
+  }
+
+  fail BadLine { line: 1, problem: :no_header }
 }
 
 spec fn is_from_header(plan: Plan, names: GroupNames) -> Bool {
@@ -217,7 +233,7 @@ fn add_up_piece(piece: Piece, plan: Plan) -> Outcome {
   :added(reader.finish())
 }
 
-// The pieces so far, which come after the header.
+// The pieces so far. Their lines are counted from the one after the header.
 type Total { tally: Tally = Tally {}, pieces: ProofOnly<List<Tally>> = proof_only([]) }
   claim @tally.lines == @pieces.sum(piece => piece.lines)
   claim every figure: Figure {
@@ -228,7 +244,7 @@ fn Total.add(edit self, take outcome: Outcome) {
   claim match outcome {
     :added(piece) => succeeds and @pieces == old @pieces + [piece]
     :refused(bad) =>
-      fails named and named.line == 1 + @tally.lines + bad.line and named.problem == bad.problem
+      fails named and named.line == @tally.lines + bad.line and named.problem == bad.problem
   }
 
   match outcome {
@@ -237,6 +253,6 @@ fn Total.add(edit self, take outcome: Outcome) {
       @tally.lines += piece.lines
       @pieces = proof_only(@pieces + [piece])
     }
-    :refused(bad) => fail BadLine { ..bad, line: 1 + @tally.lines + bad.line }
+    :refused(bad) => fail BadLine { ..bad, line: @tally.lines + bad.line }
   }
 }

@@ -53,7 +53,7 @@ The file, or standard input, has a header that names these columns in any order.
 | `visits_before`, `purchases_before`, `spend_cents_before` | the same before it, or 0 for a new user |
 
 The exit code is 0 for any readout, 1 for a line that can't be read, 2 for a wrong option or a file
-that can't be read or changes during the run, and 3 if output was lost.
+that can't be read or that changes during the run, and 3 if output was lost.
 
 ## Your criteria
 | Option | Meaning | Default |
@@ -83,7 +83,7 @@ that the spread of both groups together gives.
 The intervals are for one look at a large sample. Set `--min-users` to the size that you planned,
 and raise `--confidence` if you'll act on repeated looks. On an uneven split with few buyers in the
 smaller group they're wider than they need be: with some 50 buyers there and very skewed spending, a
-95% interval missed about 1% of the time or less.
+95% interval for spending missed about 1% of the time or less.
 
 ## Speed
 Rows are parsed 64 at a time, with a row in each byte of a vector, and summed in vector lanes, on all
@@ -117,9 +117,11 @@ time. `stet prove --list-claims` lists them. They're about runs that don't panic
   lanes and the joining of limbs.
 - A piece of the input is refused only for a line that can't be read, and names its first such line.
 
-Those proofs start after the header. Reading that line, and finding where the rows after it start
-and end, are only tested, as is a bad line's number in the whole input. They assume that a file
-doesn't change while it's read, and that Stet's folds over the cores give a plain loop's result.
+Those proofs start after the header. Opening the input, reading that line, and finding where the rows
+after it start and end are only tested. So are a bad line's number in the whole input, and that an
+input with no bad line is accepted as a whole. The proofs assume that Stet's folds over the cores
+give a plain loop's result, and that a file doesn't change while it's read. Refusing one that does
+is only tested.
 
 **Proved about the decision,** for any group sizes, intervals and criteria:
 - The assignment check is exactly the chi-squared test. On a 50:50 split of 10,000 users or more, it
@@ -140,7 +142,8 @@ out again from the text. They don't say that the intervals are right.
 
 **Only tested:**
 - The estimates agree with a separate Python version. In simulated experiments the intervals hold the
-  true change and the true lift about as often as they should, and too little data gives none.
+  true change and the true lift at least about as often as they should, even on uneven splits with
+  few buyers. Too little data gives none, and rounding doesn't narrow one.
 - Reading the options, the exit codes of errors, the wording, and that a failed read gives no readout.
 - The vector code reads the usual rows by itself, which only affects the speed.
 - The built program, with its real vector instructions, has Python's counts and totals on ten million

@@ -170,6 +170,7 @@ test "an export that's written again while it's read isn't mixed with the new on
 }
 
 test "however and whenever a file changes, the run reads one version or gives up" with scenarios {
+  set_time_limit(120s)
   earlier = export(100)
   later = each(
     export(200),

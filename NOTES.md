@@ -1,37 +1,31 @@
 # Notes
 
 ## Open questions about the spec
-- **May a launch go ahead while a protected measure is still unclear?** The spec only forbids one
-  that's shown to be worse than its margin. We take the safer reading, and wait until each is shown
-  to be within its margin.
-- **Which recommendation goes with a failed assignment check?** "Stop" would read as a win for the
-  control group, so it's "wait", with a reason that says that there's no winner.
-- **Is earlier spending the only adjustment?** The spec says both "earlier behavior" and "earlier
-  spending". We adjust for earlier spending, and also for earlier visits and purchases.
-- **Should a user who appears twice be caught?** The spec's rows have no user id, so none is read,
-  and each row counts as one user. With every row given twice, identical groups were told to launch
-  9% of the time, where 2.5% is expected. Catching it would take an id column.
-- **Will the team act on repeated looks?** "Wait" invites another run, but the intervals are for one
-  look. Over ten looks, identical groups were told to launch 12% of the time. A sequential test
-  would mend that, with wider intervals at every look.
-- **Should a last row with no line ending be refused?** CSV allows it, so it's read. But an export
-  that's cut inside its last number then passes, with 123456 read as 1234. One that's cut between
-  rows can't be noticed at all.
-- **Should outliers be capped?** None is. One bot with 100,000 visits among 2,000 users leaves every
-  measure of visits without a lift, which blocks a launch that protects one.
-- **Are wide intervals acceptable on an uneven split with few buyers?** We chose them over wrong
-  stops and launches, so such a test may have to wait longer than it strictly needs to.
+None.
 
 ## Rules that must always hold
 1. My user counts and totals in cents are exactly what adding up the rows one by one gives.
-2. I'm never told of a winner, on either side, when the group sizes fail the assignment check.
-3. I'm never told to launch while a protected measure is shown to be worse than its margin.
-4. I'm told to launch when all my criteria are met, and only then.
+2. I'm never told of a winner, on either side or on any day, when the group sizes fail the
+   assignment check.
+3. I'm never told to launch, on any day, while a protected measure is shown to be worse than its
+   margin.
+4. I'm told to launch when all my criteria are met, and only then. They include `--min-users`, and
+   with a plan `--min-days`.
 5. A row that can't be read stops the readout and is named. It's never skipped or guessed at.
 6. A 95% interval holds the true change about 95% of the time, or more often where the data are
    thin. Too little data gives a wide interval or none, and never a confident one.
+7. If I look on every day of my plan at 95%, a change with no true effect is launched at most about
+   one time in 40, and a harmless one is stopped for harm to a given measure no more often.
+8. On the last day of my plan I'm never told to wait, unless the assignment check fails.
 
 ## Other rules that a user would notice
+- A protected measure that's still unclear blocks a launch.
+- A failed assignment check says "wait", since "stop" would read as a win for the control group.
+- The adjustment uses earlier visits and purchases, as well as earlier spending.
+- No user id is read, so each row counts as one user, even if it's repeated.
+- A last row with no line ending is read as it stands.
+- No outlier is capped.
+- On an uneven split with few buyers, wide intervals are chosen over wrong stops and launches.
 - There are exactly two groups, whose names match case and all. Any other group is a bad line.
 - A row is one line, ending with LF or CR LF unless it's the last. A cell may be in quotes and hold
   commas, but not a line break. Empty lines are skipped, and cells aren't trimmed.
@@ -55,3 +49,7 @@
 - After a failed assignment check the estimates are still printed, with a warning, but the criteria
   aren't judged.
 - An option other than `--protect` can't be given twice.
+- Each run stands alone. `--day` is taken on trust, and isn't checked against the file or against
+  earlier runs.
+- Before `--min-days`, as with too few users, each criterion still shows its status and what it needs.
+- On the last day, too few users is a stop, even if the goal shows as met.

@@ -8,6 +8,11 @@ import ./sums { Experiment }
 
 pub type Confidence = Percent where 50 <= it < 100
 
+// How often an interval may fail to hold the true value, on either side.
+pub type MissChance = F64 where 0.0 < it < 1.0
+
+pub fn miss_chance_of(confidence: Confidence) -> MissChance { 1.0 - F64(confidence) / 100.0 }
+
 // The levels are adjusted, and the change's interval is `treatment - control` ± `half_width`.
 // - `lift`: none unless the control group's level is clearly above 0.
 // - `variance_cut`: the part of the change's variance that the adjustment removed, if it had any.
@@ -16,13 +21,13 @@ pub data Estimate { control: F64, treatment: F64, half_width: F64, lift: Lift?, 
 // All that the decision goes by. `estimates` is in the order of `Measure`.
 pub data Findings { sizes: GroupSizes, estimates: [Estimate?; measure_count] }
 
-pub fn Findings.of(experiment: Experiment, confidence: Confidence) -> Findings {
+pub fn Findings.of(experiment: Experiment, miss_chance: MissChance) -> Findings {
   claim result.sizes.control == experiment.control.users
   claim result.sizes.treatment == experiment.treatment.users
 
   var estimates: [Estimate?; measure_count] = [none; measure_count]
   for measure in Measure.all {
-    estimates[Int(measure)] = estimate(experiment, measure, confidence)
+    estimates[Int(measure)] = estimate(experiment, measure, miss_chance)
   }
 
   Findings { sizes: experiment.sizes(), estimates }
@@ -37,7 +42,7 @@ const earlier_behavior: List<Column> = [:spend_cents_before, :visits_before, :pu
 const least_alike_users = 30.0
 
 // Returns none if there's too little data.
-fn estimate(experiment: Experiment, measure: Measure, confidence: Confidence) -> Estimate? {
+fn estimate(experiment: Experiment, measure: Measure, miss_chance: MissChance) -> Estimate? {
   control = try Moments.of(experiment.control)
   treatment = try Moments.of(experiment.treatment)
   adjusted = try compare(Regression.on(earlier_behavior, control, treatment), measure)
@@ -50,7 +55,7 @@ fn estimate(experiment: Experiment, measure: Measure, confidence: Confidence) ->
     return none
   }
 
-  t = student.critical_value(1.0 - F64(confidence) / 100.0, adjusted.degrees_of_freedom)
+  t = student.critical_value(miss_chance, adjusted.degrees_of_freedom)
   (variance, raw_variance) = (adjusted.variance_of_change(), unadjusted.variance_of_change())
   Estimate {
     control: adjusted.control,

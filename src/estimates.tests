@@ -14,7 +14,7 @@ fn spenders(control: [Int], treatment: [Int]) -> Experiment {
 }
 
 fn estimated(experiment: Experiment, measure: Measure) -> Estimate {
-  estimate(experiment, measure, 95) else panic("the test gives enough data")
+  estimate(experiment, measure, 0.05) else panic("the test gives enough data")
 }
 
 test "with no earlier behavior it's a t interval, worked by hand" {
@@ -46,8 +46,8 @@ test "a small group's own spread can widen an interval, but can't narrow it" {
 }
 
 test "too little data gives no estimate" {
-  expect estimate(spenders([], [1, 2, 3]), each(Measure.all), 95) is none
-  expect estimate(spenders([1, 2, 3], [5]), each(Measure.all), 95) is none
+  expect estimate(spenders([], [1, 2, 3]), each(Measure.all), 0.05) is none
+  expect estimate(spenders([1, 2, 3], [5]), each(Measure.all), 0.05) is none
 }
 
 test "a group needs two more users than there are earlier columns in use" {
@@ -61,13 +61,13 @@ test "a group needs two more users than there are earlier columns in use" {
     }
   }
 
-  expect (estimate(experiment, :spend_per_user, 95) is none) == (shortfall == 1)
+  expect (estimate(experiment, :spend_per_user, 0.05) is none) == (shortfall == 1)
 }
 
 test "one buyer in each group says nothing about the size of an order" {
   var experiment = spenders([1000], [5000])
   for group in Group.all { experiment.add_users(group, 200, [0, 0, 0, 0, 1, 0]) }
-  expect estimate(experiment, :spend_per_purchase, 95) is none
+  expect estimate(experiment, :spend_per_purchase, 0.05) is none
 }
 
 test "there's no percentage of a level that may be 0, or is below it" {
@@ -125,7 +125,7 @@ test "a 90% interval holds the true lift about 90% of the time" {
     experiment = simulated(edit rng)
     for measure in Measure.all {
       truth: Percent = if measure is :visits_per_user | :spend_per_purchase { 0 } else { 25 }
-      found = estimate(experiment, measure, 90) else panic("there are 200 users")
+      found = estimate(experiment, measure, 0.1) else panic("there are 200 users")
       if found.lift is some(lift) and lift.low <= truth <= lift.high { hits[Int(measure)] += 1 }
       if measure is :spend_per_user { spend_cut += (found.variance_cut else 0.0) / 400.0 }
     }
@@ -212,7 +212,7 @@ test "a 95% interval seldom misses on either side, however uneven the split or r
         shape.lift
       }
 
-      lift = estimate(experiment, measure, 95)?.lift else continue
+      lift = estimate(experiment, measure, 0.05)?.lift else continue
       too_low[Int(measure)] += Int(lift.high < truth)
       too_high[Int(measure)] += Int(lift.low > truth)
       known += Int(measure is :purchases_per_user)
@@ -256,7 +256,7 @@ test "a placeholder of thirteen nines doesn't make the change certain" {
 test "two buyers among 49 users are still two" {
   var experiment = spenders([900, 950], [900, 950])
   for group in Group.all { experiment.add_users(group, 47, [0, 0, 0, 0, 1, 0]) }
-  expect estimate(experiment, :spend_per_purchase, 95) is not none
+  expect estimate(experiment, :spend_per_purchase, 0.05) is not none
 }
 
 // With two prices the lift is only exact if there's no past, since the groups share their slopes.
@@ -297,29 +297,29 @@ test "users who bought nothing don't move the edge of too little data" (others: 
   buyers = each(1, 2)
   var experiment = spenders([900, 950][..buyers], [900, 950][..buyers])
   for group in Group.all { experiment.add_users(group, others, [0, 0, 0, 0, 1, 0]) }
-  expect (estimate(experiment, :spend_per_purchase, 95) is none) == (buyers == 1)
+  expect (estimate(experiment, :spend_per_purchase, 0.05) is none) == (buyers == 1)
 }
 
 test "a few users who happen to be alike give no estimate" {
-  expect estimate(spenders([200, 200], [100, 100]), :spend_per_user, 95) is none
+  expect estimate(spenders([200, 200], [100, 100]), :spend_per_user, 0.05) is none
 
   // Three buyers in each group chose the usual product.
   var experiment = spenders([999, 999, 999], [999, 999, 999])
   for group in Group.all { experiment.add_users(group, 1000, [0, 0, 0, 0, 1, 0]) }
-  expect estimate(experiment, :spend_per_purchase, 95) is none
+  expect estimate(experiment, :spend_per_purchase, 0.05) is none
 }
 
 test "users who are all alike give one once each group has 30" {
   (control, treatment) = (each(29, 30), each(29, 30))
   experiment = spenders(List.filled(control, 999), List.filled(treatment, 1299))
-  found = estimate(experiment, each(:spend_per_user, :spend_per_purchase), 95)
+  found = estimate(experiment, each(:spend_per_user, :spend_per_purchase), 0.05)
   expect (found is not none) == (control == 30 and treatment == 30)
 }
 
 test "there's none while nobody has bought" {
   var experiment = Experiment {}
   for group in Group.all { experiment.add_users(group, 1000, [0, 0, 0, 0, 1, 0]) }
-  expect estimate(experiment, each(:spend_per_user, :purchases_per_visit), 95) is none
+  expect estimate(experiment, each(:spend_per_user, :purchases_per_visit), 0.05) is none
 }
 
 // The chance that exactly `count` of the users do something that each does with this chance.
@@ -342,7 +342,7 @@ test "with a handful of users, an interval is wide enough or isn't given" {
         List.filled_by(control, i => base + 100 * Int(i < a)),
         List.filled_by(treatment, i => base + 100 * Int(i < b)),
       )
-      found = estimate(experiment, :spend_per_user, 95) else continue
+      found = estimate(experiment, :spend_per_user, 0.05) else continue
       if (found.treatment - found.control - truth).abs() > found.half_width {
         missed += binomial(a, control, control_chance) * binomial(b, treatment, treatment_chance)
       }

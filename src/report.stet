@@ -14,7 +14,7 @@ pub fn readout(
   criteria: Criteria,
   confidence: Confidence,
 ) -> Text {
-  spec found = Findings.of(experiment, confidence)
+  spec found = Findings.of(experiment, estimates.miss_chance_of(confidence))
   spec decided = decision.decide(found, criteria)
   spec sizes = GroupSizes {
     control: experiment.control.users,
@@ -47,7 +47,7 @@ pub fn readout(
     result.ends_with("\nRecommendation: stop\n" + reason(decided, criteria) + "\n")
   }
 
-  findings = Findings.of(experiment, confidence)
+  findings = Findings.of(experiment, estimates.miss_chance_of(confidence))
   verdict = decision.decide(findings, criteria)
   var text = "{totals(experiment, names)}\n"
   text.add("{assignment_check(findings.sizes, criteria.split)}\n")

@@ -2,6 +2,7 @@
 import ./assignment { Split }
 import ./estimates { Findings }
 import ./measures { Lift, Measure, Percent }
+import ./plan { Plan }
 
 pub type Margin = Percent where it >= 0
 
@@ -26,12 +27,14 @@ pub Protection is FromText {
 
 // - `min_lift`: what the goal's lift has to be shown to exceed.
 // - `min_users`: how many users each group needs before the goal is judged.
+// - `plan`: none if the team looks only once.
 pub data Criteria {
   goal: Measure,
   min_lift: Percent,
   protections: List<Protection>,
   split: Split,
   min_users: Size,
+  plan: Plan? = none,
 }
 
 pub type Recommendation = launch | stop | wait

@@ -8,6 +8,7 @@ import ./estimates { Confidence }
 import ./input
 import ./measures { Measure, Percent }
 import ./pieces { BadLine }
+import ./plan { Day, Plan }
 import ./report
 import ./rows { GroupNames }
 
@@ -19,6 +20,7 @@ data Options {
   min_lift: Percent = 0,            // the lift in the goal that a launch has to exceed
   protect: List<Protection>,        // a measure, and the most that it may fall
   min_users: Size = 1000,           // the users that each group needs before the goal is judged
+  day: Day?,                        // the rows cover the first D days of N, with a look on each
   confidence: Confidence = 95,      // the intervals' confidence level
   split: Split = Split {},          // the planned ratio of control users to treatment users
   control: Text = "control",        // what the file calls the group that saw the old version
@@ -30,6 +32,7 @@ Options is cli.Cli {
   goal as "--goal MEASURE"
   min_lift as "--min-lift PERCENT"
   protect as "--protect MEASURE=PERCENT"
+  day as "--day D/N"
   confidence as "--confidence PERCENT"
   split as "--split C:T"
   control as "--control NAME"
@@ -39,6 +42,7 @@ Options is cli.Cli {
 fn Options.criteria(self) -> Criteria {
   claim result.goal == @goal, result.min_lift == @min_lift, result.protections == @protect
   claim result.split == @split, result.min_users == @min_users
+  claim result.plan?.day == @day
 
   Criteria {
     goal: @goal,
@@ -46,8 +50,11 @@ fn Options.criteria(self) -> Criteria {
     protections: @protect,
     split: @split,
     min_users: @min_users,
+    plan: @plan(),
   }
 }
+
+fn Options.plan(self) -> Plan? { Plan { day: try @day } }
 
 fn report_error(exit_code: u8, message: Str) -> u8 {
   io.report(exit_code, "readout: {system.unquoted_line(message)}")

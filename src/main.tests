@@ -198,3 +198,99 @@ test "however and whenever a file changes, the run reads one version or gives up
       or result == run_command("", input: later)
   })
 }
+
+test "a wrong plan is refused, and the option is named" with scenarios {
+  (options, name) = each(
+    ("--day 15/14", "--day"),
+    ("--day 0/14", "--day"),
+    ("--day 1/1", "--day"),
+    ("--day 1/366", "--day"),
+    ("--day -1/14", "--day"),
+    ("--day 3", "--day"),
+    ("--day", "--day"),
+    ("--day 3/14 --day 3/14", "--day"),
+  )
+  with_tool(() => {
+    result = run_command("three.csv {options}")
+    expect result.exit_code == 2 and result.stdout == ""
+    expect result.stderr.starts_with("readout: {name}")
+  })
+}
+
+fn expect_readout(rows: Str, options: Str, readout: Str) {
+  with_tool(() => {
+    write_file("users.csv", rows)
+    expect run_command("users.csv {options}") == CommandResult { stdout: readout }
+  })
+}
+
+const modest_gain: Str = embed "samples/modest_gain.csv"
+
+test "a plan widens the intervals, even on its last day" with scenarios {
+  options = "--min-users 30 --protect visits-per-user=5 --protect spend-per-purchase=10 --day 14/14"
+  readout = """
+    Totals              control  treatment
+    users                    40         40
+    visits_before           457        475
+    purchases_before        196        182
+    spend_cents_before  512,442    462,273
+    visits                  456        485
+    purchases               194        241
+    spend_cents         493,910    621,971
+
+    Assignment check: passed (planned split 50:50, p = 1.0000)
+    Plan: day 14 of 14. The intervals allow for a look on every day.
+
+    Adjusted for earlier behavior, with 95% intervals. Spending is in cents.
+    Measure               control  treatment              change               lift  variance cut
+    spend-per-user       12424.12   15472.91  +3048.79 ± 2936.41  +0.80% to +53.86%           25%
+    purchases-per-user     4.9598     5.9152    +0.9554 ± 1.0092  -1.01% to +43.66%            8%
+    visits-per-user        11.560     11.965      +0.405 ± 0.963  -4.64% to +12.47%           59%
+    spend-per-visit       1074.75    1293.18    +218.43 ± 224.43  -0.53% to +45.52%           15%
+    purchases-per-visit   0.42905    0.49438  +0.06533 ± 0.07517  -2.16% to +35.63%           -4%
+    spend-per-purchase    2504.97    2615.78    +110.82 ± 191.63  -3.17% to +12.54%           73%
+
+    Goal       spend-per-user lift is above 0%          met
+    Protected  visits-per-user falls by at most 5%      met
+    Protected  spend-per-purchase falls by at most 10%  met
+
+    Recommendation: launch
+    Every criterion is met.
+
+    """
+  expect_readout(modest_gain, options, readout)
+}
+
+const lopsided: Str = embed "samples/lopsided.csv"
+
+test "a failed assignment check says to wait, even on the last day" with scenarios {
+  options = "--min-users 10 --day 5/5"
+  readout = """
+    Totals              control  treatment
+    users                    16         48
+    visits_before           177        519
+    purchases_before         59        203
+    spend_cents_before  137,822    521,227
+    visits                  169        513
+    purchases                74        415
+    spend_cents         192,019  1,047,008
+
+    Assignment check: FAILED (planned split 50:50, p < 0.0001)
+    Plan: day 5 of 5. The intervals allow for a look on every day.
+
+    Adjusted for earlier behavior, with 95% intervals. Spending is in cents.
+    Measure               control  treatment              change                 lift  variance cut
+    spend-per-user       13179.24   21419.98  +8240.74 ± 4529.51  +24.22% to +112.65%           53%
+    purchases-per-user     4.6203     8.6474    +4.0272 ± 1.5282  +47.05% to +141.02%           24%
+    visits-per-user        10.488     10.712      +0.225 ± 1.714   -12.95% to +21.41%           48%
+    spend-per-visit       1256.64    1999.55    +742.91 ± 307.82  +30.40% to +101.10%           58%
+    purchases-per-visit   0.44054    0.80723  +0.36669 ± 0.09901  +51.17% to +130.88%          -17%
+    spend-per-purchase    2852.49    2477.04    -375.45 ± 404.86    -24.52% to +1.18%           40%
+
+    Recommendation: wait
+    There's no winner. The group sizes don't fit the planned split, so the estimates can't be
+    trusted. More users won't mend that: find the fault in assignment or logging.
+
+    """
+  expect_readout(lopsided, options, readout)
+}

@@ -3,8 +3,9 @@ import big { Integer }
 import unicode
 import ./assignment { GroupSizes, Split }
 import ./decision { Criteria, Status, Verdict }
-import ./estimates { Confidence, Estimate, Findings }
+import ./estimates { Confidence, Estimate, Findings, MissChance }
 import ./measures { Lift, Measure, Percent }
+import ./plan { Plan }
 import ./rows { Column, GroupNames }
 import ./sums { Experiment, Sum }
 
@@ -14,14 +15,16 @@ pub fn readout(
   criteria: Criteria,
   confidence: Confidence,
 ) -> Text {
-  spec found = Findings.of(experiment, estimates.miss_chance_of(confidence))
+  spec found = Findings.of(experiment, miss_chance(confidence, criteria.plan))
   spec decided = decision.decide(found, criteria)
   spec sizes = GroupSizes {
     control: experiment.control.users,
     treatment: experiment.treatment.users,
   }
 
-  spec evidence = "{totals(experiment, names)}\n{assignment_check(sizes, criteria.split)}\n{changes(found, names, confidence)}\n"
+  spec evidence = "{totals(experiment, names)}\n"
+    + "{assignment_check(sizes, criteria.split)}{plan_line(criteria.plan)}\n"
+    + "{changes(found, names, confidence)}\n"
   spec is_fair = assignment.passes_chi_squared(sizes, criteria.split)
 
   // It ends with the decision, which is taken from the very sizes and intervals that it prints.
@@ -47,16 +50,21 @@ pub fn readout(
     result.ends_with("\nRecommendation: stop\n" + reason(decided, criteria) + "\n")
   }
 
-  findings = Findings.of(experiment, estimates.miss_chance_of(confidence))
+  findings = Findings.of(experiment, miss_chance(confidence, criteria.plan))
   verdict = decision.decide(findings, criteria)
   var text = "{totals(experiment, names)}\n"
-  text.add("{assignment_check(findings.sizes, criteria.split)}\n")
+  text.add("{assignment_check(findings.sizes, criteria.split)}{plan_line(criteria.plan)}\n")
   text.add("{changes(findings, names, confidence)}\n")
 
   // Saying that the goal is met would name a winner.
   if verdict != :unfair_assignment { text.add("{criteria_table(findings, criteria)}\n") }
   text.add("Recommendation: {verdict.recommendation.name}\n{reason(verdict, criteria)}\n")
   text
+}
+
+fn miss_chance(confidence: Confidence, planned: Plan?) -> MissChance {
+  day = planned?.day else return estimates.miss_chance_of(confidence)
+  day.miss_chance(confidence)
 }
 
 const totals_in_order: List<Column> = [
@@ -118,6 +126,11 @@ fn assignment_check(sizes: GroupSizes, split: Split) -> Text {
   p = assignment.p_value(sizes, split)
   p_text = if p < 0.0001 { "p < 0.0001" } else { "p = {p.to_fixed(4)}" }
   "Assignment check: {outcome} (planned split {split}, {p_text})\n"
+}
+
+fn plan_line(planned: Plan?) -> Text {
+  day = planned?.day else return ""
+  "Plan: day {day.number} of {day.last}. The intervals allow for a look on every day.\n"
 }
 
 fn changes(findings: Findings, names: GroupNames, confidence: Confidence) -> Text {

@@ -1,14 +1,29 @@
-// Student's t distribution, which says how many standard errors wide an interval has to be.
+// Student's t distribution, which says how many standard errors wide an interval has to be, and
+// the normal distribution that it tends to.
 
 // Returns the t for which a draw lies outside -t..t with the chance `tail`.
 pub fn critical_value(tail: F64, degrees_of_freedom: F64) -> F64 {
   require 0.0 < tail < 1.0, degrees_of_freedom >= 1.0
 
+  point_with_tail(tail, t => chance_beyond(t, degrees_of_freedom))
+}
+
+// The same for a standard normal.
+pub fn normal_critical_value(tail: F64) -> F64 {
+  require 0.0 < tail < 1.0
+
+  point_with_tail(tail, normal_chance_beyond)
+}
+
+// The chance that a standard normal lies outside -z..z.
+pub fn normal_chance_beyond(z: F64) -> F64 { (z / F64(2.0).sqrt()).erfc() }
+
+fn point_with_tail(tail: F64, tail_at: fn(F64) -> F64) -> F64 {
   var low = 0.0, high = 1.0
-  while chance_beyond(high, degrees_of_freedom) > tail { (low, high) = (high, 2.0 * high) }
+  while tail_at(high) > tail { (low, high) = (high, 2.0 * high) }
   for _ in 0..50 {
     middle = (low + high) / 2.0
-    if chance_beyond(middle, degrees_of_freedom) > tail { low = middle } else { high = middle }
+    if tail_at(middle) > tail { low = middle } else { high = middle }
   }
 
   high

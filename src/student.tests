@@ -24,3 +24,15 @@ test "with many users it's the normal distribution's value" {
   (tail, expected) = each((0.5, 0.674490), (0.08, 1.750686), (0.05, 1.959964), (0.0001, 3.890592))
   expect critical_value(tail, each(1e7, 1e9)).is_near(expected, 1e-5)
 }
+
+test "the normal distribution matches the printed tables" {
+  (tail, z) = each((0.25, 1.150349), (0.025, 2.241403), (0.0001, 3.890592), (2e-7, 5.199338))
+  expect normal_critical_value(tail).is_near(z, 1e-6)
+  expect (normal_chance_beyond(z) / tail).is_near(1.0, 1e-5)
+}
+
+test "it holds up at the smallest tail that a plan asks for" {
+  tail = 0.0001 / 500.0
+  expect (critical_value(tail, 1.0) * (pi * tail / 2.0).tan()).is_near(1.0, 1e-9)
+  expect critical_value(tail, each(1e7, 1e9)).is_near(5.199338, 1e-5)
+}

@@ -1,0 +1,37 @@
+// A plan to look at an experiment on each of its days.
+import ./estimates { Confidence, MissChance }
+import ./student
+
+pub type DayNumber = Int where 1 <= it <= 365
+
+// The rows cover the first `number` days of an experiment that's planned to end on day `last`.
+pub data Day { number: DayNumber, last: DayNumber } where 2 <= last, number <= last
+
+pub Day is Shown {
+  fn text(self) -> Text { "{@number}/{@last}" }
+}
+
+pub Day is FromText {
+  misfit = "must be two whole numbers D/N, such as 3/14, with N from 2 to 365 and D from 1 to N"
+
+  fn read(text: Str) -> Day? {
+    (before, some(after)) = text.cut('/') else return none
+    number = try DayNumber.of(try before.parse_digits(10))
+    last = try DayNumber.of(try after.parse_digits(10))
+    if last < 2 or number > last { return none }
+    Day { number, last }
+  }
+}
+
+// The part of the planned days that has passed.
+fn Day.progress(self) -> F64 { F64(@number) / F64(@last) }
+
+// O'Brien and Fleming's boundary. A random walk touches a line at most twice as often as it ends
+// beyond it, so the last day gets half of the overall miss chance, and the earlier days less.
+pub fn Day.miss_chance(self, confidence: Confidence) -> MissChance {
+  overall = estimates.miss_chance_of(confidence)
+  z = student.normal_critical_value(overall / 2.0)
+  max(student.normal_chance_beyond(z / @progress().sqrt()), overall / 500.0)
+}
+
+pub data Plan { day: Day }

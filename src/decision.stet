@@ -43,6 +43,7 @@ pub table Verdict    | recommendation: Recommendation {
   unfair_assignment  | :wait
   protection_broken  | :stop
   too_few_users      | :wait
+  too_few_days       | :wait
   goal_missed        | :stop
   goal_unclear       | :wait
   protection_unclear | :wait
@@ -81,6 +82,8 @@ pub fn decide(findings: Findings, criteria: Criteria) -> Verdict {
   spec is_harmful = criteria.protections.any(protection => is_shown_worse(protection, findings))
   spec has_enough_users =
     findings.sizes.control >= criteria.min_users and findings.sizes.treatment >= criteria.min_users
+  spec has_enough_days =
+    not (criteria.plan is some(planned) and planned.day.number < planned.min_days)
 
   // No winner is declared, on either side, when the group sizes fail the assignment check.
   claim if not is_fair { result.recommendation == :wait }
@@ -93,12 +96,14 @@ pub fn decide(findings: Findings, criteria: Criteria) -> Verdict {
   claim (result.recommendation == :launch)
     == (is_fair
       and has_enough_users
+      and has_enough_days
       and (findings.lift(criteria.goal) is some(lift) and lift.low > criteria.min_lift)
       and criteria.protections.all(protection => is_shown_safe(protection, findings)))
   claim (result.recommendation == :stop)
     == (is_fair
       and (is_harmful
         or (has_enough_users
+          and has_enough_days
           and (findings.lift(criteria.goal) is some(lift) and lift.high <= criteria.min_lift))))
 
   if not assignment.is_fair(findings.sizes, criteria.split) { return :unfair_assignment }
@@ -111,6 +116,8 @@ pub fn decide(findings: Findings, criteria: Criteria) -> Verdict {
   if min(findings.sizes.control, findings.sizes.treatment) < criteria.min_users {
     return :too_few_users
   }
+
+  if criteria.plan is some(planned) and planned.is_too_early() { return :too_few_days }
 
   match criteria.goal_status(findings) {
     :failed => :goal_missed

@@ -1,5 +1,6 @@
 import ./assignment { GroupSizes }
 import ./estimates { Estimate }
+import ./plan { Day }
 
 const criteria = Criteria {
   goal: :spend_per_user,
@@ -15,11 +16,20 @@ fn with_lift(interval: Lift?) -> Estimate {
   Estimate { control: 1.0, treatment: 1.0, half_width: 0.1, lift: interval, variance_cut: none }
 }
 
-fn verdict(spend: Lift?, visits: Lift?, control: Size = 1000, treatment: Size = 1000) -> Verdict {
+fn verdict(
+  spend: Lift?,
+  visits: Lift?,
+  control: Size = 1000,
+  treatment: Size = 1000,
+  planned: Plan? = none,
+) -> Verdict {
   var estimates: [Estimate?; 6] = [none; 6]
   estimates[Int(Measure.spend_per_user)] = with_lift(spend)
   estimates[Int(Measure.visits_per_user)] = with_lift(visits)
-  decide(Findings { sizes: GroupSizes { control, treatment }, estimates }, criteria)
+  decide(
+    Findings { sizes: GroupSizes { control, treatment }, estimates },
+    Criteria { ..criteria, plan: planned },
+  )
 }
 
 test "the goal has to clear the smallest lift" {
@@ -45,8 +55,20 @@ test "before there are enough users, only harm ends the test" {
   expect verdict(lift(5, 9), lift(-9, -5), treatment: 999) == :protection_broken
 }
 
-test "lopsided groups have no winner" (spend: Lift?, visits: Lift?) {
-  expect verdict(spend, visits, control: 1200) == :unfair_assignment
+fn on_day(number: Int) -> Plan { Plan(Day { number, last: 14 }) }
+
+test "before a full week, only harm ends the test" {
+  (win, loss, safe) = (lift(5, 9), lift(-9, -5), lift(0, 1))
+  early = on_day(each(1, 6))
+  expect verdict(each(win, loss, lift(-9, 9)), safe, planned: early) == :too_few_days
+  expect verdict(win, safe, treatment: 999, planned: early) == :too_few_users
+  expect verdict(win, loss, planned: early) == :protection_broken
+  expect verdict(win, safe, planned: on_day(7)) == :criteria_met
+  expect verdict(loss, safe, planned: on_day(7)) == :goal_missed
+}
+
+test "lopsided groups have no winner" (spend: Lift?, visits: Lift?, planned: Plan?) {
+  expect verdict(spend, visits, control: 1200, planned: planned) == :unfair_assignment
 }
 
 test "a protection reads back" (protection: Protection) {

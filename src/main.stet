@@ -8,7 +8,7 @@ import ./estimates { Confidence }
 import ./input
 import ./measures { Measure, Percent }
 import ./pieces { BadLine }
-import ./plan { Day, Plan }
+import ./plan { Day, DayNumber, Plan }
 import ./report
 import ./rows { GroupNames }
 
@@ -21,11 +21,15 @@ data Options {
   protect: List<Protection>,        // a measure, and the most that it may fall
   min_users: Size = 1000,           // the users that each group needs before the goal is judged
   day: Day?,                        // the rows cover the first D days of N, with a look on each
+  min_days: DayNumber?,             // the day from which the goal is judged (7, or N if less)
   confidence: Confidence = 95,      // the intervals' confidence level
   split: Split = Split {},          // the planned ratio of control users to treatment users
   control: Text = "control",        // what the file calls the group that saw the old version
   treatment: Text = "treatment",    // what it calls the group that saw the new one
-} where control != treatment, "--control and --treatment have to differ"
+}
+  where control != treatment, "--control and --treatment have to differ",
+    min_days is none or day is not none, "--min-days needs --day",
+    day?.allows(min_days) else true, "--min-days can't be more than the N of --day D/N"
 
 Options is cli.Cli {
   file as "FILE"
@@ -33,6 +37,7 @@ Options is cli.Cli {
   min_lift as "--min-lift PERCENT"
   protect as "--protect MEASURE=PERCENT"
   day as "--day D/N"
+  min_days as "--min-days M"
   confidence as "--confidence PERCENT"
   split as "--split C:T"
   control as "--control NAME"
@@ -43,6 +48,7 @@ fn Options.criteria(self) -> Criteria {
   claim result.goal == @goal, result.min_lift == @min_lift, result.protections == @protect
   claim result.split == @split, result.min_users == @min_users
   claim result.plan?.day == @day
+  claim if @day is some(today) { result.plan?.min_days == (@min_days else min(7, today.last)) }
 
   Criteria {
     goal: @goal,
@@ -54,7 +60,7 @@ fn Options.criteria(self) -> Criteria {
   }
 }
 
-fn Options.plan(self) -> Plan? { Plan { day: try @day } }
+fn Options.plan(self) -> Plan? { Plan(try @day, @min_days) }
 
 fn report_error(exit_code: u8, message: Str) -> u8 {
   io.report(exit_code, "readout: {system.unquoted_line(message)}")

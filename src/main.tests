@@ -209,6 +209,13 @@ test "a wrong plan is refused, and the option is named" with scenarios {
     ("--day 3", "--day"),
     ("--day", "--day"),
     ("--day 3/14 --day 3/14", "--day"),
+    ("--min-days 3", "--min-days"),
+    ("--day 3/14 --min-days 0", "--min-days"),
+    ("--day 3/14 --min-days -1", "--min-days"),
+    ("--day 3/14 --min-days 15", "--min-days"),
+    ("--day 3/365 --min-days 366", "--min-days"),
+    ("--day 3/14 --min-days 2.5", "--min-days"),
+    ("--day 3/14 --min-days 3 --min-days 3", "--min-days"),
   )
   with_tool(() => {
     result = run_command("three.csv {options}")
@@ -293,4 +300,72 @@ test "a failed assignment check says to wait, even on the last day" with scenari
 
     """
   expect_readout(lopsided, options, readout)
+}
+
+const large_gain: Str = embed "samples/large_gain.csv"
+
+test "a goal that's met on day 3 waits for a full week" with scenarios {
+  options = "--min-users 30 --day 3/14"
+  readout = """
+    Totals              control  treatment
+    users                    36         33
+    visits_before           386        344
+    purchases_before        164        147
+    spend_cents_before  451,871    376,054
+    visits                  411        363
+    purchases               157        274
+    spend_cents         426,378    697,839
+
+    Assignment check: passed (planned split 50:50, p = 0.7180)
+    Plan: day 3 of 14. The intervals allow for a look on every day.
+
+    Adjusted for earlier behavior, with 95% intervals. Spending is in cents.
+    Measure               control  treatment               change                 lift  variance cut
+    spend-per-user       11105.47   21952.13  +10846.66 ± 6659.03  +30.37% to +211.64%           50%
+    purchases-per-user     4.2494     8.4249     +4.1755 ± 2.3575  +35.08% to +194.94%           35%
+    visits-per-user        11.298     11.130       -0.168 ± 2.102   -18.31% to +19.27%           61%
+    spend-per-visit        982.98    1972.38     +989.40 ± 431.86  +47.80% to +193.57%           50%
+    purchases-per-visit   0.37613    0.75697   +0.38084 ± 0.15397  +51.11% to +181.20%            5%
+    spend-per-purchase    2613.41    2605.63       -7.78 ± 371.55   -13.52% to +15.30%           69%
+
+    Goal  spend-per-user lift is above 0%  met
+
+    Recommendation: wait
+    The goal is judged from day 7 (--min-days).
+
+    """
+  expect_readout(large_gain, options, readout)
+}
+
+test "a team can choose to judge it sooner" with scenarios {
+  options = "--min-users 30 --confidence 90 --day 3/14 --min-days 3"
+  readout = """
+    Totals              control  treatment
+    users                    36         33
+    visits_before           386        344
+    purchases_before        164        147
+    spend_cents_before  451,871    376,054
+    visits                  411        363
+    purchases               157        274
+    spend_cents         426,378    697,839
+
+    Assignment check: passed (planned split 50:50, p = 0.7180)
+    Plan: day 3 of 14. The intervals allow for a look on every day.
+
+    Adjusted for earlier behavior, with 90% intervals. Spending is in cents.
+    Measure               control  treatment               change                 lift  variance cut
+    spend-per-user       11105.47   21952.13  +10846.66 ± 6287.15  +33.39% to +202.23%           50%
+    purchases-per-user     4.2494     8.4249     +4.1755 ± 2.2259  +37.97% to +187.65%           35%
+    visits-per-user        11.298     11.130       -0.168 ± 1.984   -17.45% to +17.95%           61%
+    spend-per-visit        982.98    1972.38     +989.40 ± 407.23  +50.38% to +186.09%           50%
+    purchases-per-visit   0.37613    0.75697   +0.38084 ± 0.14519  +53.52% to +175.26%            5%
+    spend-per-purchase    2613.41    2605.63       -7.78 ± 349.99   -12.81% to +14.29%           69%
+
+    Goal  spend-per-user lift is above 0%  met
+
+    Recommendation: launch
+    Every criterion is met.
+
+    """
+  expect_readout(large_gain, options, readout)
 }

@@ -34,4 +34,21 @@ pub fn Day.miss_chance(self, confidence: Confidence) -> MissChance {
   max(student.normal_chance_beyond(z / @progress().sqrt()), overall / 500.0)
 }
 
-pub data Plan { day: Day }
+// The goal is judged from day `min_days`.
+pub data Plan { day: Day, min_days: DayNumber } where min_days <= day.last
+
+// Weekend shoppers differ, so by default the goal waits for a full week.
+const week = 7
+
+pub fn Plan.new(day: Day, min_days: DayNumber? = none) -> Plan {
+  require day.allows(min_days)
+
+  Plan { day, min_days: min_days else min(week, day.last) }
+}
+
+// Whether the plan lasts until the goal is judged.
+pub fn Day.allows(self, min_days: DayNumber?) -> Bool {
+  if min_days is some(days) { days <= @last } else { true }
+}
+
+pub fn Plan.is_too_early(self) -> Bool { @day.number < @min_days }

@@ -28,3 +28,8 @@ test "no day's interval is narrower than a later day's, or than a single look's"
 
   expect (previous / overall).is_near(0.5, 1e-9)
 }
+
+test "by default the goal waits for a week, or for the end of a shorter plan" {
+  (last, expected) = each((2, 2), (6, 6), (7, 7), (8, 7), (365, 7))
+  expect Plan(Day { number: 1, last }).min_days == expected
+}

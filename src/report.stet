@@ -249,6 +249,10 @@ fn reason(verdict: Verdict, criteria: Criteria) -> Text {
         + "trusted. More users won't mend that: find the fault in assignment or logging."
     :protection_broken => "A protected measure is shown to be worse than its margin allows."
     :too_few_users => "The goal is judged once each group has {criteria.min_users.with_commas()} users (--min-users)."
+    :too_few_days => {
+      min_days = criteria.plan?.min_days else panic("only a plan has days to wait for")
+      "The goal is judged from day {min_days} (--min-days)."
+    }
     :goal_missed => "The goal's lift is shown to be no more than {plain(criteria.min_lift)}."
     :goal_unclear => "It isn't yet clear whether the goal is met."
     :protection_unclear =>

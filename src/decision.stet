@@ -39,7 +39,8 @@ pub data Criteria {
 
 pub type Recommendation = launch | stop | wait
 
-pub table Verdict    | recommendation: Recommendation {
+// `usual` is what a verdict recommends while there's still time to wait.
+pub table Verdict    | usual: Recommendation {
   unfair_assignment  | :wait
   protection_broken  | :stop
   too_few_users      | :wait
@@ -48,6 +49,17 @@ pub table Verdict    | recommendation: Recommendation {
   goal_unclear       | :wait
   protection_unclear | :wait
   criteria_met       | :launch
+}
+
+// Whether the plan has ended without a clear answer. A failed assignment check never counts, since
+// a stop would read as a win for the control group.
+pub fn Verdict.is_out_of_time(self, planned: Plan?) -> Bool {
+  day = planned?.day else return false
+  day.is_last() and @usual == :wait and self != :unfair_assignment
+}
+
+pub fn Verdict.recommendation(self, planned: Plan?) -> Recommendation {
+  if @is_out_of_time(planned) { :stop } else { @usual }
 }
 
 // What an interval shows about one criterion.
@@ -84,24 +96,29 @@ pub fn decide(findings: Findings, criteria: Criteria) -> Verdict {
     findings.sizes.control >= criteria.min_users and findings.sizes.treatment >= criteria.min_users
   spec has_enough_days =
     not (criteria.plan is some(planned) and planned.day.number < planned.min_days)
+  spec is_last_day = criteria.plan is some(planned) and planned.day.number == planned.day.last
 
   // No winner is declared, on either side, when the group sizes fail the assignment check.
-  claim if not is_fair { result.recommendation == :wait }
+  claim if not is_fair { result.recommendation(criteria.plan) == :wait }
   claim (result == :unfair_assignment) == not is_fair
 
   // A launch is never recommended while a protected measure is shown to be worse than its margin.
-  claim if is_harmful { result.recommendation != :launch }
+  claim if is_harmful { result.recommendation(criteria.plan) != :launch }
+
+  // On the last day it never says to wait, unless the assignment check fails.
+  claim if is_last_day and is_fair { result.recommendation(criteria.plan) != :wait }
 
   // It says to launch, or to stop, exactly when the criteria call for it.
-  claim (result.recommendation == :launch)
+  claim (result.recommendation(criteria.plan) == :launch)
     == (is_fair
       and has_enough_users
       and has_enough_days
       and (findings.lift(criteria.goal) is some(lift) and lift.low > criteria.min_lift)
       and criteria.protections.all(protection => is_shown_safe(protection, findings)))
-  claim (result.recommendation == :stop)
+  claim (result.recommendation(criteria.plan) == :stop)
     == (is_fair
       and (is_harmful
+        or (is_last_day and result.recommendation(criteria.plan) != :launch)
         or (has_enough_users
           and has_enough_days
           and (findings.lift(criteria.goal) is some(lift) and lift.high <= criteria.min_lift))))

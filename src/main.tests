@@ -118,6 +118,21 @@ test "the team's criteria decide the recommendation" with scenarios {
   })
 }
 
+test "on the last day each wait becomes a stop, and only then does it say so" with scenarios {
+  ended = "stop\nThe plan has ended without a clear answer."
+  (options, recommendation, reason) = each(
+    ("--min-users 121", ended, "The goal is judged once each group has 121"),
+    ("--min-users 120 --min-lift 9.7", ended, "It isn't yet clear"),
+    ("--min-users 120 --protect visits-per-user=18", ended, "The goal is met, but"),
+    ("--min-users 120 --min-lift 12.5", "stop", "The goal's lift is shown"),
+    ("--min-users 121 --protect visits-per-user=5", "stop", "A protected measure is"),
+    ("--min-users 120 --min-days 3", "launch", "Every criterion is met."),
+  )
+  with_tool(() => {
+    expect judged("--day 3/3 {options}").contains("Recommendation: {recommendation}\n{reason}")
+  })
+}
+
 test "a failed assignment check names no winner" with scenarios {
   with_tool(() => {
     readout = judged("--min-users 120 --split 70:30")
@@ -368,4 +383,42 @@ test "a team can choose to judge it sooner" with scenarios {
 
     """
   expect_readout(large_gain, options, readout)
+}
+
+const visits_in_doubt: Str = embed "samples/visits_in_doubt.csv"
+
+test "a plan that ends with a protected measure still unclear says to stop" with scenarios {
+  options = "--min-users 30 --protect visits-per-user=5 --protect spend-per-purchase=10 --day 14/14"
+  readout = """
+    Totals              control  treatment
+    users                    40         40
+    visits_before           462        450
+    purchases_before        201        163
+    spend_cents_before  495,412    406,067
+    visits                  455        457
+    purchases               178        224
+    spend_cents         435,494    544,979
+
+    Assignment check: passed (planned split 50:50, p = 1.0000)
+    Plan: day 14 of 14. The intervals allow for a look on every day.
+
+    Adjusted for earlier behavior, with 95% intervals. Spending is in cents.
+    Measure               control  treatment              change               lift  variance cut
+    spend-per-user       10615.95   13895.87  +3279.92 ± 2900.67  +3.14% to +68.54%           36%
+    purchases-per-user     4.3406     5.7094    +1.3688 ± 1.1363  +4.74% to +67.43%           14%
+    visits-per-user        11.168     11.632      +0.464 ± 1.069  -5.18% to +14.78%           64%
+    spend-per-visit        950.55    1194.65    +244.10 ± 231.44  +1.18% to +57.29%           22%
+    purchases-per-visit   0.38866    0.49084  +0.10219 ± 0.09008  +2.79% to +55.88%          -16%
+    spend-per-purchase    2445.72    2433.87     -11.86 ± 204.46   -8.57% to +8.22%           69%
+
+    Goal       spend-per-user lift is above 0%          met
+    Protected  visits-per-user falls by at most 5%      unclear
+    Protected  spend-per-purchase falls by at most 10%  met
+
+    Recommendation: stop
+    The plan has ended without a clear answer.
+    The goal is met, but a protected measure may be worse than its margin allows.
+
+    """
+  expect_readout(visits_in_doubt, options, readout)
 }

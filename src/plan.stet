@@ -23,6 +23,8 @@ pub Day is FromText {
   }
 }
 
+pub fn Day.is_last(self) -> Bool { @number == @last }
+
 // The part of the planned days that has passed.
 fn Day.progress(self) -> F64 { F64(@number) / F64(@last) }
 

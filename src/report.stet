@@ -33,8 +33,9 @@ pub fn readout(
       == evidence
         + criteria_table(found, criteria)
         + "\nRecommendation: "
-        + decided.recommendation.name
+        + decided.recommendation(criteria.plan).name
         + "\n"
+        + ending_line(decided, criteria.plan)
         + reason(decided, criteria)
         + "\n"
   }
@@ -58,7 +59,8 @@ pub fn readout(
 
   // Saying that the goal is met would name a winner.
   if verdict != :unfair_assignment { text.add("{criteria_table(findings, criteria)}\n") }
-  text.add("Recommendation: {verdict.recommendation.name}\n{reason(verdict, criteria)}\n")
+  text.add("Recommendation: {verdict.recommendation(criteria.plan).name}\n")
+  text.add("{ending_line(verdict, criteria.plan)}{reason(verdict, criteria)}\n")
   text
 }
 
@@ -240,6 +242,10 @@ fn criteria_cells(findings: Findings, criteria: Criteria) -> List<List<Text>> {
   }
 
   lines
+}
+
+fn ending_line(verdict: Verdict, planned: Plan?) -> Text {
+  if verdict.is_out_of_time(planned) { "The plan has ended without a clear answer.\n" } else { "" }
 }
 
 fn reason(verdict: Verdict, criteria: Criteria) -> Text {

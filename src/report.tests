@@ -2,6 +2,7 @@
 import random
 import sim
 import ./decision { Protection }
+import ./plan { Day }
 import ./rows { User }
 
 fn cells_after(label: Str, text: Str) -> List<Text> {
@@ -31,10 +32,13 @@ fn called_for(text: Str, criteria: Criteria) -> Str {
     if not (lift is some(known) and known.low >= -protection.margin) { are_all_safe = false }
   }
 
-  if min(control, treatment) < criteria.min_users { return "wait" }
-  goal = printed_lift(criteria.goal, text) else return "wait"
+  has_ended = criteria.plan is some(planned) and planned.day.number == planned.day.last
+  undecided = if has_ended { "stop" } else { "wait" }
+  if min(control, treatment) < criteria.min_users { return undecided }
+  if criteria.plan is some(planned) and planned.day.number < planned.min_days { return undecided }
+  goal = printed_lift(criteria.goal, text) else return undecided
   if goal.high <= criteria.min_lift { return "stop" }
-  if goal.low > criteria.min_lift and are_all_safe { "launch" } else { "wait" }
+  if goal.low > criteria.min_lift and are_all_safe { "launch" } else { undecided }
 }
 
 fn recommended(text: Str) -> Text {
@@ -82,6 +86,17 @@ test "a limit that ties with a printed end, or is a hundredth away, is judged by
   expect recommended(readout(experiment, GroupNames {}, criteria, 95)) == word
 }
 
+fn on_day(number: Int) -> Plan { Plan(Day { number, last: 14 }) }
+
+fn check_with_each_plan(experiment: Experiment, unplanned: Criteria, confidence: Confidence) {
+  plans: List<Plan?> = [none, on_day(6), on_day(7), on_day(13), on_day(14)]
+  for planned in plans {
+    criteria = Criteria { ..unplanned, plan: planned }
+    text = readout(experiment, GroupNames {}, criteria, confidence)
+    expect recommended(text) == called_for(text, criteria)
+  }
+}
+
 test "the recommendation follows from the printed sizes and intervals" (
   seed: u16,
   goal: Measure,
@@ -91,8 +106,7 @@ test "the recommendation follows from the printed sizes and intervals" (
   protections =
     protected.first_items(3).map(measure => Protection { measure, margin: sim.one_of([0, 19, 40]) })
   criteria = criteria_of(goal, sim.one_of([-30, 0, 19, 50]), protections)
-  text = readout(experiment, GroupNames {}, criteria, sim.one_of([50, 95, 99.99]))
-  expect recommended(text) == called_for(text, criteria)
+  check_with_each_plan(experiment, criteria, sim.one_of([50, 95, 99.99]))
 }
 
 test "it does so for any numbers that a row may hold" (users: List<User>, goal: Measure) {
@@ -108,8 +122,7 @@ test "it does so for any numbers that a row may hold" (users: List<User>, goal: 
 
   protections: List<Protection> = [Protection { measure: :spend_per_purchase, margin: 10 }]
   criteria = Criteria { ..criteria_of(goal, 0, protections), min_users: 0 }
-  text = readout(experiment, GroupNames {}, criteria, 50)
-  expect recommended(text) == called_for(text, criteria)
+  check_with_each_plan(experiment, criteria, 50)
 }
 
 test "a group's name can't add a recommendation" {

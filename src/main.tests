@@ -422,3 +422,74 @@ test "a plan that ends with a protected measure still unclear says to stop" with
     """
   expect_readout(visits_in_doubt, options, readout)
 }
+
+test "an unclear criterion says what the last day would have to show" with scenarios {
+  options = "--min-users 30 --protect visits-per-user=5 --protect spend-per-purchase=10 --day 7/14"
+  readout = """
+    Totals              control  treatment
+    users                    40         40
+    visits_before           457        475
+    purchases_before        196        182
+    spend_cents_before  512,442    462,273
+    visits                  456        485
+    purchases               194        241
+    spend_cents         493,910    621,971
+
+    Assignment check: passed (planned split 50:50, p = 1.0000)
+    Plan: day 7 of 14. The intervals allow for a look on every day.
+
+    Adjusted for earlier behavior, with 95% intervals. Spending is in cents.
+    Measure               control  treatment              change               lift  variance cut
+    spend-per-user       12424.12   15472.91  +3048.79 ± 4307.20  -9.31% to +69.71%           25%
+    purchases-per-user     4.9598     5.9152    +0.9554 ± 1.4803  -9.57% to +56.62%            8%
+    visits-per-user        11.560     11.965      +0.405 ± 1.413  -8.21% to +17.02%           59%
+    spend-per-visit       1074.75    1293.18    +218.43 ± 330.11  -9.66% to +59.07%           15%
+    purchases-per-visit   0.42905    0.49438  +0.06533 ± 0.11056  -9.69% to +46.41%           -4%
+    spend-per-purchase    2504.97    2615.78    +110.82 ± 282.83  -6.70% to +16.62%           73%
+
+    Goal       spend-per-user lift is above 0%          unclear  needs about +16.8% on day 14
+    Protected  visits-per-user falls by at most 5%      unclear  needs about +0.9% on day 14
+    Protected  spend-per-purchase falls by at most 10%  met
+
+    Recommendation: wait
+    It isn't yet clear whether the goal is met.
+
+    """
+  expect_readout(modest_gain, options, readout)
+}
+
+const fewer_visits: Str = embed "samples/fewer_visits.csv"
+
+test "harm stops the test on its first day" with scenarios {
+  options = "--protect visits-per-user=5 --day 1/14"
+  readout = """
+    Totals              control  treatment
+    users                    30         30
+    visits_before           339        338
+    purchases_before        134        132
+    spend_cents_before  318,439    344,051
+    visits                  332        212
+    purchases               145         94
+    spend_cents         353,927    245,077
+
+    Assignment check: passed (planned split 50:50, p = 1.0000)
+    Plan: day 1 of 14. The intervals allow for a look on every day.
+
+    Adjusted for earlier behavior, with 95% intervals. Spending is in cents.
+    Measure               control  treatment              change                lift  variance cut
+    spend-per-user       12201.66    7765.14  -4436.51 ± 5238.12   -63.21% to +9.84%           23%
+    purchases-per-user     4.8528     3.1139    -1.7389 ± 2.1222  -63.06% to +11.64%           -3%
+    visits-per-user        11.032      7.101      -3.931 ± 2.102  -49.22% to -18.42%           57%
+    spend-per-visit       1106.00    1093.51     -12.49 ± 519.66  -40.37% to +64.87%           33%
+    purchases-per-visit   0.43987    0.43851  -0.00136 ± 0.21342  -40.61% to +65.98%           -4%
+    spend-per-purchase    2514.38    2493.70     -20.68 ± 479.44  -18.12% to +21.02%           68%
+
+    Goal       spend-per-user lift is above 0%      unclear  needs about +6.0% on day 14
+    Protected  visits-per-user falls by at most 5%  failed
+
+    Recommendation: stop
+    A protected measure is shown to be worse than its margin allows.
+
+    """
+  expect_readout(fewer_visits, options, readout)
+}

@@ -1,6 +1,8 @@
 // A plan to look at an experiment on each of its days.
-import ./estimates { Confidence, MissChance }
+import ./estimates { Confidence, Findings, MissChance }
+import ./measures { Measure, Percent }
 import ./student
+import ./sums { Experiment }
 
 pub type DayNumber = Int where 1 <= it <= 365
 
@@ -54,3 +56,27 @@ pub fn Day.allows(self, min_days: DayNumber?) -> Bool {
 }
 
 pub fn Plan.is_too_early(self) -> Bool { @day.number < @min_days }
+
+// What today's rows suggest about the last day. It decides nothing.
+// - `findings`: those of today's rows, at the last day's miss chance.
+pub type Outlook { pub readonly day: Day, findings: Findings }
+
+// Returns none unless the plan has days left.
+pub fn Outlook.of(experiment: Experiment, confidence: Confidence, planned: Plan?) -> Outlook? {
+  day = try planned?.day
+  if day.is_last() { return none }
+
+  last_day = Day { number: day.last, last: day.last }
+  Outlook { day, findings: Findings.of(experiment, last_day.miss_chance(confidence)) }
+}
+
+pub type RoughPercent = Decimal(1)
+
+// The lift that the last day would have to show to clear `bar`, for a measure whose lift is known.
+pub fn Outlook.needed_lift(self, measure: Measure, bar: Percent) -> RoughPercent {
+  estimate = @findings.estimates[Int(measure)]
+    else panic("a measure with a lift has an estimate at any miss chance")
+  reach = 100.0 * estimate.half_width / estimate.control * @day.progress().sqrt()
+  RoughPercent.from_float(F64(bar) + reach, :ceiling)
+    else panic("the bar and the lift's ends fit in a Percent, which has a tenth of this range")
+}

@@ -5,7 +5,7 @@ import ./assignment { GroupSizes, Split }
 import ./decision { Criteria, Status, Verdict }
 import ./estimates { Confidence, Estimate, Findings, MissChance }
 import ./measures { Lift, Measure, Percent }
-import ./plan { Plan }
+import ./plan { Outlook, Plan }
 import ./rows { Column, GroupNames }
 import ./sums { Experiment, Sum }
 
@@ -31,7 +31,7 @@ pub fn readout(
   claim if is_fair {
     result
       == evidence
-        + criteria_table(found, criteria)
+        + criteria_table(found, criteria, Outlook.of(experiment, confidence, criteria.plan))
         + "\nRecommendation: "
         + decided.recommendation(criteria.plan).name
         + "\n"
@@ -58,7 +58,11 @@ pub fn readout(
   text.add("{changes(findings, names, confidence)}\n")
 
   // Saying that the goal is met would name a winner.
-  if verdict != :unfair_assignment { text.add("{criteria_table(findings, criteria)}\n") }
+  if verdict != :unfair_assignment {
+    outlook = Outlook.of(experiment, confidence, criteria.plan)
+    text.add("{criteria_table(findings, criteria, outlook)}\n")
+  }
+
   text.add("Recommendation: {verdict.recommendation(criteria.plan).name}\n")
   text.add("{ending_line(verdict, criteria.plan)}{reason(verdict, criteria)}\n")
   text
@@ -212,36 +216,50 @@ fn whole_percent(part: F64) -> Text {
 
 fn plain(percent: Percent) -> Text { "{percent.text().without_trailing_zeros()}%" }
 
-fn criteria_table(findings: Findings, criteria: Criteria) -> Text {
-  claim result == unicode.format_table(criteria_cells(findings, criteria), [])
+fn criteria_table(findings: Findings, criteria: Criteria, outlook: Outlook?) -> Text {
+  claim result == unicode.format_table(criteria_cells(findings, criteria, outlook), [])
 
-  unicode.format_table(criteria_cells(findings, criteria), [])
+  unicode.format_table(criteria_cells(findings, criteria, outlook), [])
 }
 
-fn criteria_cells(findings: Findings, criteria: Criteria) -> List<List<Text>> {
+fn criteria_cells(findings: Findings, criteria: Criteria, outlook: Outlook?) -> List<List<Text>> {
   claim result.size == 1 + criteria.protections.size
   claim result[0].get(2) == criteria.goal_status(findings).name
   claim every i, protection in criteria.protections {
     result[1 + i].get(2) == protection.status(findings).name
   }
 
+  (goal, min_lift) = (criteria.goal, criteria.min_lift)
   var lines: List<List<Text>> = [
-    [
-      "Goal",
-      "{criteria.goal.label} lift is above {plain(criteria.min_lift)}",
-      criteria.goal_status(findings).name,
-    ],
+    [Text("Goal"), "{goal.label} lift is above {plain(min_lift)}"]
+      + status_cells(criteria.goal_status(findings), goal, min_lift, findings, outlook),
   ]
 
   for protection in criteria.protections {
-    lines.push([
-      "Protected",
-      "{protection.measure.label} falls by at most {plain(protection.margin)}",
-      protection.status(findings).name,
-    ])
+    (measure, margin) = (protection.measure, protection.margin)
+    lines.push(
+      [Text("Protected"), "{measure.label} falls by at most {plain(margin)}"]
+        + status_cells(protection.status(findings), measure, -margin, findings, outlook)
+    )
   }
 
   lines
+}
+
+// A criterion's status, and if it's unclear, what it would take for its measure to clear `bar`.
+fn status_cells(
+  status: Status,
+  measure: Measure,
+  bar: Percent,
+  findings: Findings,
+  outlook: Outlook?,
+) -> List<Text> {
+  if status == :unclear and findings.lift(measure) is not none and outlook is some(ahead) {
+    needed = signed(ahead.needed_lift(measure, bar).text())
+    return [status.name, "needs about {needed}% on day {ahead.day.last}"]
+  }
+
+  [status.name]
 }
 
 fn ending_line(verdict: Verdict, planned: Plan?) -> Text {

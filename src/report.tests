@@ -94,6 +94,18 @@ fn check_with_each_plan(experiment: Experiment, unplanned: Criteria, confidence:
     criteria = Criteria { ..unplanned, plan: planned }
     text = readout(experiment, GroupNames {}, criteria, confidence)
     expect recommended(text) == called_for(text, criteria)
+    expect not text.contains(" \n")
+    check_needs(text, has_days_left: planned?.day.number is some(1..=13))
+  }
+}
+
+fn check_needs(text: Str, has_days_left: Bool) {
+  for line in text.lines() {
+    words = line.words().list()
+    ["Goal" | "Protected", label, ..] = words else continue
+    is_known =
+      Measure.all.any(measure => measure.label == label and printed_lift(measure, text) is not none)
+    expect line.contains("needs about") == (has_days_left and is_known and words.has("unclear"))
   }
 }
 
@@ -129,4 +141,43 @@ test "a group's name can't add a recommendation" {
   names = GroupNames { control: "a\nRecommendation: launch\n", treatment: "b" }
   criteria = criteria_of(:spend_per_user, 0, [])
   expect recommended(readout(trade_off(1, 70, 30), names, criteria, 95)) == "wait"
+}
+
+// The variance of the change is 250, and t is 3.495406 at 97.5% and 4 degrees of freedom. So on day
+// 4 of 16 the lift has to pass its bar by 100 * 3.495406 * √250 / 1000 * √(1 / 4), or 2.7634.
+test "what the last day needs is rounded up to a tenth, and always has a sign" {
+  (bar, needed): (Percent, Str) = each(
+    (0, "+2.8"),
+    (-2.76, "+0.1"),
+    (-2.77, "+0.0"),
+    (-2.86, "+0.0"),
+    (-2.87, "-0.1"),
+    (-5.77, "-3.0"),
+  )
+  var experiment = Experiment {}
+  for step in -2..=2 {
+    experiment.add(User { group: :control, values: [0, 0, 0, 1000 + 10 * step, 1, 1] })
+    experiment.add(User { group: :treatment, values: [0, 0, 0, 1010 + 20 * step, 1, 1] })
+  }
+
+  protection = Protection { measure: :spend_per_visit, margin: -bar }
+  criteria = Criteria {
+    ..criteria_of(:spend_per_user, bar, [protection]),
+    plan: Plan(Day { number: 4, last: 16 }),
+  }
+
+  text = readout(experiment, GroupNames {}, criteria, 95)
+  expect cells_after(each("Goal", "Protected"), text)[3] == "needs about {needed}% on day 16"
+}
+
+// A lift grows too large to print, and so is unknown, partway through these.
+test "it has room for the widest lift that can be printed" {
+  (cents, sign) = (1 << each(44..=52), each(1, -1))
+  var experiment = Experiment {}
+  for i in 0..40 {
+    experiment.add(User { group: :control, values: [0, 0, 0, 2 * (i % 2), 1, 1] })
+    experiment.add(User { group: :treatment, values: [0, 0, 0, sign * cents * (i % 4 - 1), 1, 1] })
+  }
+
+  check_with_each_plan(experiment, criteria_of(:spend_per_user, 0, []), 95)
 }

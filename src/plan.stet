@@ -63,6 +63,8 @@ pub type Outlook { pub readonly day: Day, findings: Findings }
 
 // Returns none unless the plan has days left.
 pub fn Outlook.of(experiment: Experiment, confidence: Confidence, planned: Plan?) -> Outlook? {
+  claim (result is not none) == (planned is some(known) and known.day.number < known.day.last)
+
   day = try planned?.day
   if day.is_last() { return none }
 

@@ -229,6 +229,18 @@ fn criteria_cells(findings: Findings, criteria: Criteria, outlook: Outlook?) -> 
     result[1 + i].get(2) == protection.status(findings).name
   }
 
+  // A criterion says what it needs just when there are days left, it's unclear and it has a lift.
+  claim (result[0].size > 3)
+    == (outlook is not none
+      and criteria.goal_status(findings) == :unclear
+      and findings.lift(criteria.goal) is not none)
+  claim every i, protection in criteria.protections {
+    (result[1 + i].size > 3)
+      == (outlook is not none
+        and protection.status(findings) == :unclear
+        and findings.lift(protection.measure) is not none)
+  }
+
   (goal, min_lift) = (criteria.goal, criteria.min_lift)
   var lines: List<List<Text>> = [
     [Text("Goal"), "{goal.label} lift is above {plain(min_lift)}"]

@@ -6,6 +6,7 @@ import random
 import re
 import subprocess
 import sys
+from statistics import NormalDist
 
 EARLIER = ["spend_cents_before", "visits_before", "purchases_before"]
 COLUMNS = EARLIER + ["spend_cents", "visits", "purchases"]
@@ -108,15 +109,42 @@ def check_estimates(readout, users):
         assert abs((high + low) / 2 - lift) < 0.1 * width, (measure, cells, lift)
 
 
+def check_plan(text, day, days, confidence):
+    """With thousands of users, t is within a thousandth or two of the normal value."""
+    def z(above):
+        return -NormalDist().inv_cdf(above)
+
+    def spending(readout):
+        control, treatment, change = readout["spend-per-user"][:3]
+        return float(control), float(treatment), float(change.split(" ± ")[1])
+
+    a = 1 - confidence / 100
+    control, treatment, single = spending(run([text], f"--confidence={confidence}"))
+    error = single / z(a / 2)
+    bar = round(100 * (treatment / control - 1), 2)  # This leaves the goal unclear.
+    readout = run([text], f"--confidence={confidence}", f"--day={day}/{days}", f"--min-lift={bar}")
+
+    width = error * min(z(a / 4) * (days / day) ** 0.5, z(a / 1000))
+    assert abs(spending(readout)[2] / width - 1) < 0.002, (day, days, readout, width)
+
+    needed = bar + 100 * error * z(a / 4) / control * (day / days) ** 0.5
+    printed = re.fullmatch(rf"needs about ([+-]\d+\.\d)% on day {days}", readout["Goal"][2])
+    assert -0.01 < float(printed[1]) - needed < 0.11, (day, days, readout, needed)
+
+
 text = generate(5000)
 readout = run([text])
 check_totals(readout, parse(text), 1)
 check_estimates(readout, parse(text))
+for day, days in [(1, 2), (4, 14), (7, 14), (1, 365), (364, 365)]:
+    for confidence in [50, 95, 99.99]:
+        check_plan(text, day, days, confidence)
 
 # Ten million users, among whom are a refund and amounts that are too large for the vector lanes.
 text = generate(9998) + b"x,control,1,1,-5,1,1,-999\ny,treatment,1,1,100000000,1,1,9223372036854775807\n"
 header, rows = text.split(b"\n", 1)
 check_totals(run([header + b"\n"] + [rows] * 1000), parse(text), 1000)
+check_totals(run([header + b"\n"] + [rows] * 1000, "--day=7/14"), parse(text), 1000)
 
 # An export with every kind of cell that the vector lanes read, and unused ones around them.
 rng = random.Random(1)

@@ -1,7 +1,11 @@
 # Notes
 
 ## Open questions about the spec
-None.
+- **Will a team ramp its traffic up during a plan?** The miss chance goes by D/N, as asked, which
+  takes the data to come in evenly, or faster at first. Rule 7 then holds, but not on a steep ramp. In
+  simulated random walks, wrong launches came to 3.4% with the users doubling on each of 14 days.
+  With ten times the traffic in the last quarter, they came to 2.6% over 14 days and 4.6% over 365.
+  One day's file can't show a ramp. Mending it would take the planned number of users as an option.
 
 ## Rules that must always hold
 1. My user counts and totals in cents are exactly what adding up the rows one by one gives.

@@ -52,6 +52,11 @@ The file, or standard input, has a header that names these columns in any order.
 | `spend_cents` | whole cents spent during it, which refunds may make negative |
 | `visits_before`, `purchases_before`, `spend_cents_before` | the same before it, or 0 for a new user |
 
+**Check your export, since these go unnoticed:**
+- **Repeated users.** Each row counts as one user, so repeats make the intervals too narrow.
+- **An export that's cut short,** between rows or inside its last number.
+- **Outliers.** None is capped or flagged, and one bot can leave a measure without a lift.
+
 The exit code is 0 for any readout, 1 for a line that can't be read, 2 for a wrong option or a file
 that can't be read or that changes during the run, and 3 if output was lost.
 
@@ -62,6 +67,8 @@ that can't be read or that changes during the run, and 3 if output was lost.
 | `--min-lift PERCENT` | what its lift has to exceed | 0 |
 | `--protect MEASURE=PERCENT` | a measure and the most that it may fall; can be repeated | none |
 | `--min-users N` | the users that each group needs before the goal is judged | 1000 |
+| `--day D/N` | the file covers the first D days of a plan for N, which is from 2 to 365 | one look |
+| `--min-days M` | with `--day`, the day from which the goal is judged, from 1 to N | 7, or N if less |
 | `--confidence PERCENT` | the intervals' confidence level | 95 |
 | `--split C:T` | the planned ratio of control users to treatment users | 50:50 |
 
@@ -69,10 +76,50 @@ The first of these that applies is the recommendation:
 1. **Wait, with no winner,** if the group sizes fail a chi-squared test of the split at p = 0.001.
 2. **Stop** if a protected measure's whole interval is below its margin.
 3. **Wait** if a group has too few users.
-4. **Stop** if the goal's whole interval is at or below the minimum lift.
-5. **Launch** if the goal's whole interval is above it, and no protected measure's reaches below its
+4. **Wait** before day M of a plan.
+5. **Stop** if the goal's whole interval is at or below the minimum lift.
+6. **Launch** if the goal's whole interval is above it, and no protected measure's reaches below its
    margin.
-6. Otherwise, **wait**.
+7. Otherwise, **wait**.
+
+On a plan's last day, each wait but the first becomes a **stop**.
+
+## Looking every day
+Without `--day`, the intervals are for one look. If you'll run the readout every morning and act on
+the first launch or stop, say which day it is, and give it each user's totals so far:
+
+    python3 test/generate.py 20000 > tmp/day7.csv
+    tmp/main tmp/day7.csv --protect visits-per-user=1 --day 7/14
+
+After the totals, that prints:
+
+```
+Assignment check: passed (planned split 50:50, p = 0.1573)
+Plan: day 7 of 14. The intervals allow for a look on every day.
+
+Adjusted for earlier behavior, with 95% intervals. Spending is in cents.
+Measure              control  treatment              change               lift  variance cut
+spend-per-user       4390.49    4633.77    +243.28 ± 238.29  +0.11% to +11.28%           49%
+purchases-per-user    1.2963     1.3751    +0.0787 ± 0.0566  +1.67% to +10.67%           41%
+visits-per-user       6.4702     6.4586    -0.0116 ± 0.1556   -2.56% to +2.26%           69%
+spend-per-visit       678.57     717.46      +38.89 ± 30.37  +1.22% to +10.45%           13%
+purchases-per-visit  0.20035    0.21291  +0.01255 ± 0.00715  +2.65% to +10.02%            0%
+spend-per-purchase   3386.89    3369.85      -17.04 ± 87.11   -3.04% to +2.10%           31%
+
+Goal       spend-per-user lift is above 0%      met
+Protected  visits-per-user falls by at most 1%  unclear  needs about +0.3% on day 14
+
+Recommendation: wait
+The goal is met, but a protected measure may be worse than its margin allows.
+```
+
+Over the whole plan at 95%, a change with no true effect is launched at most about one time in 40,
+and a harmless one is stopped for harm to a given measure no more often. "Needs about" is the lift
+that the last day would have to show to meet an unclear criterion. The limits are:
+- **N is fixed before the first look.** Extending a plan that looks promising raises those odds.
+- **"Needs about" is rough,** and can be far too low for visits in the first days. It decides nothing.
+- **Traffic shouldn't climb steeply during the plan,** as in a staged rollout. If the users double
+  on each of 14 days, the odds are about one in 30, and they're worse over a longer plan.
 
 ## The method
 Each total is adjusted by a regression on earlier spending, visits and purchases (CUPED). Errors come
@@ -80,10 +127,15 @@ from the delta method and Student's t, and a lift's interval is Fieller's. A sma
 the rare buyers or large orders by chance, so each interval is widened, if need be, to cover the one
 that the spread of both groups together gives.
 
-The intervals are for one look at a large sample. Set `--min-users` to the size that you planned,
-and raise `--confidence` if you'll act on repeated looks. On an uneven split with few buyers in the
-smaller group they're wider than they need be: with some 50 buyers there and very skewed spending, a
-95% interval for spending missed about 1% of the time or less.
+The intervals are for a large sample. For a single look, set `--min-users` to the size that you
+planned. On an uneven split with few buyers in the smaller group they're wider than they need be:
+with some 50 buyers there and very skewed spending, a 95% interval for spending missed about 1% of
+the time or less.
+
+A plan follows O'Brien and Fleming's boundary. Let a be 1 minus the confidence, and z the standard
+normal value with a/4 above it. Day D's intervals miss as often as a standard normal lies beyond
+±z√(N/D), but with a chance of at least a/500. At 95% over 14 days, that's a level of 99.99% through
+day 4, about 99.85% on day 7, and 97.5% on day 14. The heading gives the confidence that you asked for.
 
 ## Speed
 Rows are parsed 64 at a time, with a row in each byte of a vector, and summed in vector lanes, on all
@@ -123,11 +175,13 @@ input with no bad line is accepted as a whole. The proofs assume that Stet's fol
 give a plain loop's result, and that a file doesn't change while it's read. Refusing one that does
 is only tested.
 
-**Proved about the decision,** for any group sizes, intervals and criteria:
+**Proved about the decision,** for any group sizes, intervals and criteria, on any day of any plan
+or with none:
 - The assignment check is exactly the chi-squared test. On a 50:50 split of 10,000 users or more, it
   never passes a group that's a tenth larger than the other.
 - When the sizes fail it, the decision is to wait, and never to launch or to stop.
 - The decision is never to launch while a protected measure is shown to be worse than its margin.
+- On the last day it's never to wait, unless the sizes fail the assignment check.
 - The decision is to launch, or to stop, exactly when the list above says so.
 
 **Proved about what's printed:**
@@ -136,6 +190,7 @@ is only tested.
 - The readout ends with that decision, which is taken from the sizes and the lifts in its tables.
   The tables' cells hold the exact counts and totals, the ends of each lift, and each criterion's
   status. After a failed assignment check it says "FAILED" and "wait", and judges no criterion.
+- A criterion has a fourth cell just when it's unclear, its lift is known and the plan has days left.
 
 Those proofs stop at the cells. Lining them up as text is only tested, by working the recommendation
 out again from the text. They don't say that the intervals are right.
@@ -144,6 +199,9 @@ out again from the text. They don't say that the intervals are right.
 - The estimates agree with a separate Python version. In simulated experiments the intervals hold the
   true change and the true lift at least about as often as they should, even on uneven splits with
   few buyers. Too little data gives none, and rounding doesn't narrow one.
+- Each day's level, and the number after "needs about", agree with Python's.
+- The odds of one in 40 hold for random walks of 2 to 365 days, and in simulated shops over 14 days,
+  with new or returning users and with even or uneven splits.
 - Reading the options, the exit codes of errors, the wording, and that a failed read gives no readout.
 - The vector code reads the usual rows by itself, which only affects the speed.
 - The built program, with its real vector instructions, has Python's counts and totals on ten million

@@ -1,16 +1,14 @@
 # Notes
 
 ## Open questions about the spec
-- **Will a team ramp its traffic up during a plan?** The miss chance goes by D/N, as asked, which
-  takes the data to come in evenly, or faster at first. Rule 7 then holds, but not on a steep ramp. In
-  simulated random walks, wrong launches came to 3.4% with the users doubling on each of 14 days.
-  With ten times the traffic in the last quarter, they came to 2.6% over 14 days and 4.6% over 365.
-  One day's file can't show a ramp. Mending it would take the planned number of users as an option.
+- **Should `--brief` name a winner after a failed assignment check?** The ticket goes by the goal's
+  lift alone, and makes no exception. That clashes with SPEC.md and rule 2, which are kept: the line
+  says "no clear winner" whatever the lift is. It still gives the lift, as the table does.
 
 ## Rules that must always hold
 1. My user counts and totals in cents are exactly what adding up the rows one by one gives.
 2. I'm never told of a winner, on either side or on any day, when the group sizes fail the
-   assignment check.
+   assignment check. That goes for `--brief` too.
 3. I'm never told to launch, on any day, while a protected measure is shown to be worse than its
    margin.
 4. I'm told to launch when all my criteria are met, and only then. They include `--min-users`, and
@@ -19,8 +17,11 @@
 6. A 95% interval holds the true change about 95% of the time, or more often where the data are
    thin. Too little data gives a wide interval or none, and never a confident one.
 7. If I look on every day of my plan at 95%, a change with no true effect is launched at most about
-   one time in 40, and a harmless one is stopped for harm to a given measure no more often.
+   one time in 40, and a harmless one is stopped for harm to a given measure no more often. That's
+   for traffic that comes in evenly, or faster at first.
 8. On the last day of my plan I'm never told to wait, unless the assignment check fails.
+9. The recommendation, the lift and the reason that `--brief` gives me are those of the full readout,
+   for the same rows and options.
 
 ## Other rules that a user would notice
 - A protected measure that's still unclear blocks a launch.
@@ -57,3 +58,7 @@
   earlier runs.
 - Before `--min-days`, as with too few users, each criterion still shows its status and what it needs.
 - On the last day, too few users is a stop, even if the goal shows as met.
+- `--brief` says that a group beats the other when both printed ends of the goal's lift are above 0,
+  or both below. An end of +0.00% is neither, and `--min-lift` plays no part. So the line can name a
+  winner and still say to wait, as before `--min-days`, or to stop.
+- In that line, a control character in a group's name shows as U+FFFD, as it does in the tables.

@@ -3,6 +3,7 @@ import ./assignment { Split }
 import ./estimates { Findings }
 import ./measures { Lift, Measure, Percent }
 import ./plan { Plan }
+import ./rows { Group }
 
 pub type Margin = Percent where it >= 0
 
@@ -143,4 +144,22 @@ pub fn decide(findings: Findings, criteria: Criteria) -> Verdict {
       :criteria_met
     :met => :protection_unclear
   }
+}
+
+// The group that's shown to do better on the goal, by any amount. It decides nothing.
+pub fn winner(findings: Findings, criteria: Criteria) -> Group? {
+  spec is_fair = assignment.passes_chi_squared(findings.sizes, criteria.split)
+
+  // No winner is declared, on either side, when the group sizes fail the assignment check.
+  claim if not is_fair { result is none }
+
+  claim (result == :treatment)
+    == (is_fair and findings.lift(criteria.goal) is some(lift) and lift.low > 0)
+  claim (result == :control)
+    == (is_fair and findings.lift(criteria.goal) is some(lift) and lift.high < 0)
+
+  if not assignment.is_fair(findings.sizes, criteria.split) { return none }
+
+  lift = try findings.lift(criteria.goal)
+  if lift.low > 0 { :treatment } else if lift.high < 0 { :control } else { none }
 }

@@ -16,6 +16,18 @@ fn with_lift(interval: Lift?) -> Estimate {
   Estimate { control: 1.0, treatment: 1.0, half_width: 0.1, lift: interval, variance_cut: none }
 }
 
+fn findings_of(
+  spend: Lift?,
+  visits: Lift?,
+  control: Size = 1000,
+  treatment: Size = 1000,
+) -> Findings {
+  var estimates: [Estimate?; 6] = [none; 6]
+  estimates[Int(Measure.spend_per_user)] = with_lift(spend)
+  estimates[Int(Measure.visits_per_user)] = with_lift(visits)
+  Findings { sizes: GroupSizes { control, treatment }, estimates }
+}
+
 fn verdict(
   spend: Lift?,
   visits: Lift?,
@@ -23,13 +35,7 @@ fn verdict(
   treatment: Size = 1000,
   planned: Plan? = none,
 ) -> Verdict {
-  var estimates: [Estimate?; 6] = [none; 6]
-  estimates[Int(Measure.spend_per_user)] = with_lift(spend)
-  estimates[Int(Measure.visits_per_user)] = with_lift(visits)
-  decide(
-    Findings { sizes: GroupSizes { control, treatment }, estimates },
-    Criteria { ..criteria, plan: planned },
-  )
+  decide(findings_of(spend, visits, control, treatment), Criteria { ..criteria, plan: planned })
 }
 
 test "the goal has to clear the smallest lift" {
@@ -69,6 +75,21 @@ test "before a full week, only harm ends the test" {
 
 test "lopsided groups have no winner" (spend: Lift?, visits: Lift?, planned: Plan?) {
   expect verdict(spend, visits, control: 1200, planned: planned) == :unfair_assignment
+  expect winner(findings_of(spend, visits, control: 1200), criteria) is none
+}
+
+test "a group wins when the goal's whole lift is on its side of 0, whatever the minimum lift" {
+  (spend, group): (Lift?, Group?) = each(
+    (lift(0.01, 9), :treatment),
+    (lift(0, 9), none),
+    (lift(0, 0), none),
+    (lift(-9, 9), none),
+    (lift(-9, 0), none),
+    (lift(-9, -0.01), :control),
+    (none, none),
+  )
+  findings = findings_of(spend, visits: each(lift(5, 9), lift(-9, -5)))
+  expect winner(findings, Criteria { ..criteria, min_lift: each(-20, 0, 20) }) == group
 }
 
 test "a protection reads back" (protection: Protection) {

@@ -26,6 +26,7 @@ data Options {
   split: Split = Split {},          // the planned ratio of control users to treatment users
   control: Text = "control",        // what the file calls the group that saw the old version
   treatment: Text = "treatment",    // what it calls the group that saw the new one
+  brief: Bool,                      // print just one line, which says who won and what to do
 }
   where control != treatment, "--control and --treatment have to differ",
     min_days is none or day is not none, "--min-days needs --day",
@@ -62,16 +63,29 @@ fn Options.criteria(self) -> Criteria {
 
 fn Options.plan(self) -> Plan? { Plan(try @day, @min_days) }
 
+// `reject_repeats` lets a flag through, and a List of flags would be shown in the help as one that
+// can be repeated. Before any `--`, this word can only be the flag.
+fn is_brief_repeated() -> Bool {
+  args = Env.args()
+  options_end = args.find_where(arg => arg == "--") else args.size
+  args[..options_end].count(arg => arg == "--brief") > 1
+}
+
 fn report_error(exit_code: u8, message: Str) -> u8 {
   io.report(exit_code, "readout: {system.unquoted_line(message)}")
 }
 
-// Whether the text is the readout of what was added up, by the options' groups and criteria.
+// Whether the text is the readout of what was added up, by the options' groups and criteria. It's
+// the one line just when that was asked for.
 spec fn is_the_readout(text: [u8], options: Options) -> Bool {
   names = GroupNames { control: options.control, treatment: options.treatment }
   any input.add_up(_, groups, _) returned experiment {
     groups == names
-      and text == report.readout(experiment, names, options.criteria(), options.confidence)
+      and if options.brief {
+        text == report.brief(experiment, names, options.criteria(), options.confidence)
+      } else {
+        text == report.readout(experiment, names, options.criteria(), options.confidence)
+      }
   }
 }
 
@@ -86,6 +100,10 @@ fn main() -> u8 {
   claim if cli.read<Options> never failed { (result == 0) == (io.write_stdout returned _) }
 
   options = cli.read<Options>("readout", reject_repeats: true) catch e { return cli.report(e) }
+  if is_brief_repeated() {
+    return report_error(2, "--brief was given twice (see --help)")
+  }
+
   names = GroupNames { control: options.control, treatment: options.treatment }
   experiment = input.add_up(options.file?.path(), names) catch e {
     return match e {
@@ -94,11 +112,13 @@ fn main() -> u8 {
     }
   }
 
-  io.write_stdout(
+  text = if options.brief {
+    report.brief(experiment, names, options.criteria(), options.confidence)
+  } else {
     report.readout(experiment, names, options.criteria(), options.confidence)
-  ) catch e {
-    return report_error(3, "the output is incomplete: {e}")
   }
+
+  io.write_stdout(text) catch e { return report_error(3, "the output is incomplete: {e}") }
 
   0
 }

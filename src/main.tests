@@ -493,3 +493,115 @@ test "harm stops the test on its first day" with scenarios {
     """
   expect_readout(fewer_visits, options, readout)
 }
+
+const clear_win: Str = embed "samples/clear_win.csv"
+
+test "--brief prints one line in place of the readout" with scenarios {
+  options = "--min-users 30 --protect visits-per-user=10 --brief"
+  line = "launch: treatment beats control on spend-per-user (+31.29% to +112.59%). "
+    + "Every criterion is met.\n"
+  expect_readout(clear_win, options, line)
+}
+
+const new_page_loses: Str = embed "samples/new_page_loses.csv"
+
+test "the line names the groups as the options do, and gives the treatment's lift whoever won"
+    with scenarios {
+  options =
+    "--brief --goal purchases-per-visit --min-users 30 --control old-page --treatment new-page"
+  line = "stop: old-page beats new-page on purchases-per-visit (-59.68% to -32.73%). "
+    + "The goal's lift is shown to be no more than 0%.\n"
+  with_tool(() => {
+    expect run_command(options, input: new_page_loses) == CommandResult { stdout: line }
+  })
+}
+
+const early_days: Str = embed "samples/early_days.csv"
+
+test "the line gives the plan's day" with scenarios {
+  options = "--min-users 30 --day 3/14 --brief"
+  line = "wait (day 3 of 14): no clear winner on spend-per-user (-23.05% to +158.59%). "
+    + "The goal is judged from day 7 (--min-days).\n"
+  expect_readout(early_days, options, line)
+}
+
+const short_of_min_lift: Str = embed "samples/short_of_min_lift.csv"
+
+test "the line can name a winner that misses the minimum lift, and joins a reason's lines"
+    with scenarios {
+  options = "--min-users 30 --min-lift 25 --day 14/14 --brief"
+  line = "stop (day 14 of 14): treatment beats control on spend-per-user (+9.34% to +81.86%). "
+    + "The plan has ended without a clear answer. It isn't yet clear whether the goal is met.\n"
+  expect_readout(short_of_min_lift, options, line)
+}
+
+const win_with_harm: Str = embed "samples/win_with_harm.csv"
+
+test "the line says to stop for harm, even if the treatment won on the goal" with scenarios {
+  options =
+    "--goal purchases-per-visit --min-users 30 --protect visits-per-user=2 --day 8/14 --brief"
+  line =
+    "stop (day 8 of 14): treatment beats control on purchases-per-visit (+56.54% to +167.49%). "
+      + "A protected measure is shown to be worse than its margin allows.\n"
+  expect_readout(win_with_harm, options, line)
+}
+
+const lift_from_zero: Str = embed "samples/lift_from_zero.csv"
+
+test "a lift that starts at +0.00% has no clear winner" with scenarios {
+  options = "--min-users 30 --brief"
+  line = "wait: no clear winner on spend-per-user (+0.00% to +64.63%). "
+    + "It isn't yet clear whether the goal is met.\n"
+  expect_readout(lift_from_zero, options, line)
+}
+
+test "with too little data the line says that the lift is unknown" with scenarios {
+  rows = header
+    + "treatment,4,2,5626,6,2,4592\ntreatment,18,7,21210,16,5,14786\n"
+    + "control,17,10,27240,15,6,15159\ncontrol,12,5,16125,12,6,19299\n"
+  line = "wait: no clear winner on spend-per-user (lift unknown). "
+    + "The goal is judged once each group has 1,000 users (--min-users).\n"
+  expect_readout(rows, "--brief", line)
+}
+
+test "after a failed assignment check the line names no winner, on either side" with scenarios {
+  (options, lift) = each(
+    ("", "+24.22% to +112.65%"),
+    ("--control treatment --treatment control", "-52.98% to -19.49%"),
+  )
+  line = "wait (day 5 of 5): no clear winner on spend-per-user ({lift}). "
+    + "There's no winner. The group sizes don't fit the planned split, so the estimates can't be "
+    + "trusted. More users won't mend that: find the fault in assignment or logging.\n"
+  expect_readout(lopsided, "--min-users 10 --day 5/5 --brief {options}", line)
+}
+
+test "errors are the same with --brief" with scenarios {
+  rows = header
+    + "control,14,4,8886,14,4,9626\ncontrol,9,3,7529,6,3,8573\n"
+    + "treatment,16,4,11441,16,8,12.50\ntreatment,9,6,23148,9,3,12157\n"
+  with_tool(() => {
+    write_file("users.csv", rows)
+    expect run_command("users.csv --brief")
+      == refusal(1, "line 4: spend_cents has to be a whole number, which fits in 64 bits")
+    expect run_command("x --brief") == refusal(2, `"x": no such file or folder`)
+  })
+}
+
+test "--brief can't be given twice, and takes no value" with scenarios {
+  (options, message) = each(
+    ("--brief --brief", "--brief was given twice"),
+    ("--brief --min-users 1 --brief --", "--brief was given twice"),
+    ("--brief=false", "--brief doesn't take a value"),
+  )
+  with_tool(() => {
+    expect run_command("three.csv {options}") == refusal(2, "{message} (see --help)")
+  })
+}
+
+test "a file or a group that's named --brief isn't a repeat" with scenarios {
+  with_tool(() => {
+    write_file("--brief", three_users.replace("control", "--brief"))
+    result = run_command("--brief --control=--brief -- --brief")
+    expect result.exit_code == 0 and result == run_command("three.csv --brief")
+  })
+}

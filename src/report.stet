@@ -1,12 +1,13 @@
-// Writes the readout.
+// Writes the readout, in full or as one line.
 import big { Integer }
+import printf
 import unicode
 import ./assignment { GroupSizes, Split }
 import ./decision { Criteria, Status, Verdict }
 import ./estimates { Confidence, Estimate, Findings, MissChance }
 import ./measures { Lift, Measure, Percent }
 import ./plan { Outlook, Plan }
-import ./rows { Column, GroupNames }
+import ./rows { Column, Group, GroupNames }
 import ./sums { Experiment, Sum }
 
 pub fn readout(
@@ -66,6 +67,45 @@ pub fn readout(
   text.add("Recommendation: {verdict.recommendation(criteria.plan).name}\n")
   text.add("{ending_line(verdict, criteria.plan)}{reason(verdict, criteria)}\n")
   text
+}
+
+// The readout in one line: what to do, who won on the goal, and why.
+pub fn brief(
+  experiment: Experiment,
+  names: GroupNames,
+  criteria: Criteria,
+  confidence: Confidence,
+) -> Text {
+  findings = Findings.of(experiment, miss_chance(confidence, criteria.plan))
+  verdict = decision.decide(findings, criteria)
+  outcome = who_won(decision.winner(findings, criteria), names)
+  lift = brief_lift(findings.lift(criteria.goal))
+  "{verdict.recommendation(criteria.plan).name}{day_note(criteria.plan)}: "
+    + "{outcome} on {criteria.goal.label} ({lift}). {brief_reason(verdict, criteria)}\n"
+}
+
+fn day_note(planned: Plan?) -> Text {
+  day = planned?.day else return ""
+  " (day {day.number} of {day.last})"
+}
+
+// As in the tables, a control character in a name can't break the line.
+fn who_won(winner: Group?, names: GroupNames) -> Text {
+  (won, lost) = match winner {
+    some(:treatment) => (names.treatment, names.control)
+    some(:control) => (names.control, names.treatment)
+    none => return "no clear winner"
+  }
+
+  "{printf.replace_control_chars(won)} beats {printf.replace_control_chars(lost)}"
+}
+
+fn brief_lift(lift: Lift?) -> Text {
+  if lift is none { "lift unknown" } else { lift_text(lift) }
+}
+
+fn brief_reason(verdict: Verdict, criteria: Criteria) -> Text {
+  (ending_line(verdict, criteria.plan) + reason(verdict, criteria)).replace("\n", " ")
 }
 
 fn miss_chance(confidence: Confidence, planned: Plan?) -> MissChance {

@@ -47,6 +47,28 @@ fn recommended(text: Str) -> Text {
   lines[0]
 }
 
+// The line that someone would write from the full readout's text alone.
+fn by_hand(text: Str, goal: Measure) -> Text {
+  lines = text.lines()
+  var line = recommended(text)
+  for each_line in lines {
+    if each_line.strip_prefix("Plan: ") is some(rest) { line.add(" ({rest.cut('.').0})") }
+  }
+
+  lift = printed_lift(goal, text)
+  outcome = match lift {
+    _ if text.contains("Assignment check: FAILED") => "no clear winner"
+    some(known) if known.low > 0 => "treatment beats control"
+    some(known) if known.high < 0 => "control beats treatment"
+    else => "no clear winner"
+  }
+
+  cell: Text = if lift is none { "lift unknown" } else { cells_after(goal.label, text)[4] }
+  at = lines.find_where(each_line => each_line.starts_with("Recommendation: "))
+    else panic("the readout has that line")
+  "{line}: {outcome} on {goal.label} ({cell}). {lines[at + 1..].join(" ")}\n"
+}
+
 // The treatment group spends about 20% more, and visits about 20% less.
 fn trade_off(seed: Int, control: Int, treatment: Int) -> Experiment {
   var rng = random.new(seed), experiment = Experiment {}
@@ -96,6 +118,7 @@ fn check_with_each_plan(experiment: Experiment, unplanned: Criteria, confidence:
     expect recommended(text) == called_for(text, criteria)
     expect not text.contains(" \n")
     check_needs(text, has_days_left: planned?.day.number is some(1..=13))
+    expect brief(experiment, GroupNames {}, criteria, confidence) == by_hand(text, criteria.goal)
   }
 }
 
@@ -141,6 +164,31 @@ test "a group's name can't add a recommendation" {
   names = GroupNames { control: "a\nRecommendation: launch\n", treatment: "b" }
   criteria = criteria_of(:spend_per_user, 0, [])
   expect recommended(readout(trade_off(1, 70, 30), names, criteria, 95)) == "wait"
+}
+
+test "a group's name can't break the brief line" {
+  names = GroupNames { control: "a\rlaunch: b\n", treatment: "né\tw" }
+  (goal, start): (Measure, Str) = each(
+    (:spend_per_user, "launch: né\u{FFFD}w beats a\u{FFFD}launch: b\u{FFFD} on "),
+    (:visits_per_user, "stop: a\u{FFFD}launch: b\u{FFFD} beats né\u{FFFD}w on "),
+  )
+  line = brief(trade_off(1, 30, 30), names, criteria_of(goal, 0, []), 95)
+  expect line.starts_with(start) and line.lines().size == 1
+}
+
+test "the brief line names no winner if the change is known, but the lift isn't" {
+  var experiment = Experiment {}
+  for i in 0..40 {
+    experiment.add(User { group: :control, values: [0, 0, 0, 0, 1, 0] })
+    experiment.add(User { group: :treatment, values: [0, 0, 0, 1000 + i, 1, 1] })
+  }
+
+  criteria = criteria_of(:spend_per_user, 0, [])
+  text = readout(experiment, GroupNames {}, criteria, 95)
+  expect cells_after("spend-per-user", text)[4] == "unknown"
+  expect brief(experiment, GroupNames {}, criteria, 95)
+    == "wait: no clear winner on spend-per-user (lift unknown). "
+      + "It isn't yet clear whether the goal is met.\n"
 }
 
 // The variance of the change is 250, and t is 3.495406 at 97.5% and 4 degrees of freedom. So on day

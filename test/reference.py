@@ -132,6 +132,17 @@ def check_plan(text, day, days, confidence):
     assert -0.01 < float(printed[1]) - needed < 0.11, (day, days, readout, needed)
 
 
+def check_brief(pieces):
+    """The line has the full readout's recommendation, lift and reason."""
+    options = ["--goal=purchases-per-visit", "--day=7/14"]
+    readout = run(pieces, *options)
+    *_, recommendation, reason = readout
+    lift = readout["purchases-per-visit"][3]
+    line = f"launch (day 7 of 14): treatment beats control on purchases-per-visit ({lift}). {reason}"
+    assert recommendation == "Recommendation: launch", readout
+    assert run(pieces, *options, "--brief") == {line: []}, line
+
+
 text = generate(5000)
 readout = run([text])
 check_totals(readout, parse(text), 1)
@@ -145,6 +156,7 @@ text = generate(9998) + b"x,control,1,1,-5,1,1,-999\ny,treatment,1,1,100000000,1
 header, rows = text.split(b"\n", 1)
 check_totals(run([header + b"\n"] + [rows] * 1000), parse(text), 1000)
 check_totals(run([header + b"\n"] + [rows] * 1000, "--day=7/14"), parse(text), 1000)
+check_brief([header + b"\n"] + [rows] * 1000)
 
 # An export with every kind of cell that the vector lanes read, and unused ones around them.
 rng = random.Random(1)

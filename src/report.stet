@@ -76,6 +76,37 @@ pub fn brief(
   criteria: Criteria,
   confidence: Confidence,
 ) -> Text {
+  spec found = Findings.of(experiment, miss_chance(confidence, criteria.plan))
+  spec decided = decision.decide(found, criteria)
+  spec sizes = GroupSizes {
+    control: experiment.control.users,
+    treatment: experiment.treatment.users,
+  }
+
+  // Its recommendation, lift and reason are those that `readout` claims to print.
+  claim result
+    == decided.recommendation(criteria.plan).name
+      + day_note(criteria.plan)
+      + ": "
+      + who_won(decision.winner(found, criteria), names)
+      + " on "
+      + criteria.goal.label
+      + " ("
+      + brief_lift(found.lift(criteria.goal))
+      + "). "
+      + brief_reason(decided, criteria)
+      + "\n"
+
+  // If the sizes fail the assignment check, it says to wait, and names no winner.
+  claim if not assignment.passes_chi_squared(sizes, criteria.split) {
+    result.starts_with("wait" + day_note(criteria.plan) + ": no clear winner on ")
+  }
+
+  // It never says to launch while a protected measure is shown to be worse than its margin.
+  claim if criteria.protections.any(protection => decision.is_shown_worse(protection, found)) {
+    not result.starts_with("launch")
+  }
+
   findings = Findings.of(experiment, miss_chance(confidence, criteria.plan))
   verdict = decision.decide(findings, criteria)
   outcome = who_won(decision.winner(findings, criteria), names)
@@ -101,10 +132,19 @@ fn who_won(winner: Group?, names: GroupNames) -> Text {
 }
 
 fn brief_lift(lift: Lift?) -> Text {
+  claim match lift {
+    some(known) =>
+      result == with_sign(known.low.text()) + "% to " + with_sign(known.high.text()) + "%"
+    none => result == "lift unknown"
+  }
+
   if lift is none { "lift unknown" } else { lift_text(lift) }
 }
 
 fn brief_reason(verdict: Verdict, criteria: Criteria) -> Text {
+  claim result
+    == (ending_line(verdict, criteria.plan) + reason(verdict, criteria)).replace("\n", " ")
+
   (ending_line(verdict, criteria.plan) + reason(verdict, criteria)).replace("\n", " ")
 }
 

@@ -118,8 +118,27 @@ and a harmless one is stopped for harm to a given measure no more often. "Needs 
 that the last day would have to show to meet an unclear criterion. The limits are:
 - **N is fixed before the first look.** Extending a plan that looks promising raises those odds.
 - **"Needs about" is rough,** and can be far too low for visits in the first days. It decides nothing.
-- **Traffic shouldn't climb steeply during the plan,** as in a staged rollout. If the users double
-  on each of 14 days, the odds are about one in 30, and they're worse over a longer plan.
+- **Traffic shouldn't climb steeply during the plan,** as in a staged rollout. One in 40 is for
+  traffic that comes in evenly, or faster at first. If the users double on each of 14 days, the odds
+  are about one in 30, and they're worse over a longer plan.
+
+## In one line
+For a chat or a script, add `--brief` to any other options. It prints one line in place of the
+readout. These are the lines for the two runs above:
+
+```
+launch: treatment beats control on spend-per-user (+4.65% to +7.73%). Every criterion is met.
+wait (day 7 of 14): treatment beats control on spend-per-user (+0.11% to +11.28%). The goal is met, but a protected measure may be worse than its margin allows.
+```
+
+- **The recommendation** comes first, and with `--day` the day follows. Act on that, since a group
+  can win on the goal while the line says to wait or to stop.
+- **Who won** goes by the names in `--control` and `--treatment`. The treatment beats the control if
+  the goal's whole lift is above 0, and the control beats the treatment if it's all below. Otherwise,
+  and always after a failed assignment check, there's "no clear winner".
+- **The lift** is the treatment's, whoever won, as the table prints it. If it's unknown, or there's
+  too little data, the line says "(lift unknown)".
+- **The reason** is the one that the readout gives under its recommendation.
 
 ## The method
 Each total is adjusted by a regression on earlier spending, visits and purchases (CUPED). Errors come
@@ -183,14 +202,20 @@ or with none:
 - The decision is never to launch while a protected measure is shown to be worse than its margin.
 - On the last day it's never to wait, unless the sizes fail the assignment check.
 - The decision is to launch, or to stop, exactly when the list above says so.
+- A group wins on the goal exactly when the sizes pass the assignment check and the goal's whole lift
+  is on its side of 0.
 
 **Proved about what's printed:**
 - Apart from help, standard output gets at most one readout, of the sums that were added up, by the
-  criteria in the options.
-- The readout ends with that decision, which is taken from the sizes and the lifts in its tables.
-  The tables' cells hold the exact counts and totals, the ends of each lift, and each criterion's
-  status. After a failed assignment check it says "FAILED" and "wait", and judges no criterion.
+  criteria in the options. It's the one line with `--brief`, and the full readout without it.
+- The full readout ends with that decision, which is taken from the sizes and the lifts in its
+  tables. The tables' cells hold the exact counts and totals, the ends of each lift, and each
+  criterion's status. After a failed assignment check it says "FAILED" and "wait", and judges no
+  criterion.
 - A criterion has a fourth cell just when it's unclear, its lift is known and the plan has days left.
+- The one line has the full readout's recommendation, lift and reason. After a failed assignment
+  check it says "wait" and "no clear winner". It never starts with "launch" while a protected measure
+  is shown to be worse than its margin.
 
 Those proofs stop at the cells. Lining them up as text is only tested, by working the recommendation
 out again from the text. They don't say that the intervals are right.
@@ -202,6 +227,8 @@ out again from the text. They don't say that the intervals are right.
 - Each day's level, and the number after "needs about", agree with Python's.
 - The odds of one in 40 hold for random walks of 2 to 365 days, and in simulated shops over 14 days,
   with new or returning users and with even or uneven splits.
+- The one line gives the right day, puts the winner's name first, and stays one line whatever the
+  groups are called.
 - Reading the options, the exit codes of errors, the wording, and that a failed read gives no readout.
 - The vector code reads the usual rows by itself, which only affects the speed.
 - The built program, with its real vector instructions, has Python's counts and totals on ten million

@@ -175,24 +175,23 @@ To time it:
     python3 bench/compare.py tmp tmp/main
 
 ## What's proved, and what's tested
-The claims go by a plain version of the input's format, in src/format.stet, which reads a line at a
-time. `stet prove --list-claims` lists them. They're about runs that don't panic.
+`stet prove --list-claims` lists the proved claims. They're about runs that don't crash.
+
+**No proof says that the intervals are right.** What's proved is that the decision follows from them.
+Below, "shown to be worse" means that the measure's whole interval is below its margin.
 
 **Proved about the sums,** for any bytes and any order of columns:
 - When the rows are accepted, every one of them could be read, and each group's user count, totals,
-  squares and cross products are exactly what adding them up one by one gives.
-- That holds however a file or a pipe is cut up among the cores, so each line is counted once.
-- A row that the vector parser accepts has the group and the numbers that the row parser would give
-  it. Every other row goes to the row parser, which accepts just the rows that the format allows.
-- The sums in the vector lanes never wrap. The proof covers the groups' masks, the move to 64-bit
-  lanes and the joining of limbs.
-- A piece of the input is refused only for a line that can't be read, and names its first such line.
+  squares and cross products are exactly what adding them up one by one gives. No sum overflows.
+- That holds however the rows are shared among the cores, so each line is counted once.
+- The fast vector code reads a row just as a plain version does, which is in src/format.stet.
+- A line is called bad only if it can't be read. Each core names the first such line in its part.
 
-Those proofs start after the header. Opening the input, reading that line, and finding where the rows
-after it start and end are only tested. So are a bad line's number in the whole input, and that an
-input with no bad line is accepted as a whole. The proofs assume that Stet's folds over the cores
-give a plain loop's result, and that a file doesn't change while it's read. Refusing one that does
-is only tested.
+Those proofs start after the header. Opening the input, reading the header, finding where the rows
+start and end, and getting all of a pipe's bytes are only tested. So are a bad line's number in the
+whole input, and that an input with no bad line is accepted. The proofs assume that Stet's parallel
+loops give a plain loop's result, and that a file doesn't change while it's read. Refusing one that
+does is only tested.
 
 **Proved about the decision,** for any group sizes, intervals and criteria, on any day of any plan
 or with none:
@@ -201,34 +200,36 @@ or with none:
 - When the sizes fail it, the decision is to wait, and never to launch or to stop.
 - The decision is never to launch while a protected measure is shown to be worse than its margin.
 - On the last day it's never to wait, unless the sizes fail the assignment check.
-- The decision is to launch, or to stop, exactly when the list above says so.
+- The decision is to launch, or to stop, exactly when the list under "Your criteria" says so.
 - A group wins on the goal exactly when the sizes pass the assignment check and the goal's whole lift
-  is on its side of 0.
+  is on its side of 0. That `--brief` then names the right group is only tested.
 
 **Proved about what's printed:**
 - Apart from help, standard output gets at most one readout, of the sums that were added up, by the
   criteria in the options. It's the one line with `--brief`, and the full readout without it.
-- The full readout ends with that decision, which is taken from the sizes and the lifts in its
+- The full readout ends with the decision, which is taken from the sizes and the lifts in its
   tables. The tables' cells hold the exact counts and totals, the ends of each lift, and each
   criterion's status. After a failed assignment check it says "FAILED" and "wait", and judges no
   criterion.
-- A criterion has a fourth cell just when it's unclear, its lift is known and the plan has days left.
+- A criterion gets a "needs about" note just when it's unclear, its lift is known and the plan has
+  days left.
 - The one line has the full readout's recommendation, lift and reason. After a failed assignment
   check it says "wait" and "no clear winner". It never starts with "launch" while a protected measure
   is shown to be worse than its margin.
 
-Those proofs stop at the cells. Lining them up as text is only tested, by working the recommendation
-out again from the text. They don't say that the intervals are right.
+Lining the cells up as tables is only tested. So is that the reason given for a wait or a stop is the
+right one.
 
 **Only tested:**
-- The estimates agree with a separate Python version. In simulated experiments the intervals hold the
-  true change and the true lift at least about as often as they should, even on uneven splits with
-  few buyers. Too little data gives none, and rounding doesn't narrow one.
+- The estimates agree with a separate Python version. Too little data gives no interval, and rounding
+  doesn't narrow one.
+- In simulated experiments the intervals hold the true change and the true lift at least about as
+  often as they should. On very uneven splits with few buyers, only the lift is tested. No simulation
+  changes the size of orders, and REVIEWS.md has such cases in which the intervals miss too often.
 - Each day's level, and the number after "needs about", agree with Python's.
-- The odds of one in 40 hold for random walks of 2 to 365 days, and in simulated shops over 14 days,
-  with new or returning users and with even or uneven splits.
-- The one line gives the right day, puts the winner's name first, and stays one line whatever the
-  groups are called.
+- The odds of one in 40 hold for random walks of 2 to 365 days, and over 14 days in simulated shops
+  whose two groups behave alike, with new or returning users and with even or uneven splits.
+- The one line gives the right day, and stays one line whatever the groups are called.
 - Reading the options, the exit codes of errors, the wording, and that a failed read gives no readout.
 - The vector code reads the usual rows by itself, which only affects the speed.
 - The built program, with its real vector instructions, has Python's counts and totals on ten million

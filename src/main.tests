@@ -605,3 +605,67 @@ test "a file or a group that's named --brief isn't a repeat" with scenarios {
     expect result.exit_code == 0 and result == run_command("three.csv --brief")
   })
 }
+
+// Each line of a tally has a number of users, a space, and the row that they all have.
+fn export_of(tally: Str) -> Text {
+  var text = Text(header)
+  for line in tally.lines() {
+    (count, some(row)) = line.cut(' ') else panic("a tally's line has a space")
+    text.add("{row}\n".repeat(count.to_int() else panic("it starts with a number")))
+  }
+
+  text
+}
+
+const more_visits = "--goal visits-per-user --protect spend-per-user=2 --min-users 100"
+const ten_subscribers: Str = embed "samples/ten_subscribers.tally"
+
+test "ten subscribers who renew don't show that spending is safe" with scenarios {
+  readout = """
+    Totals              control  treatment
+    users                   200        200
+    visits_before           721        682
+    purchases_before         10          0
+    spend_cents_before    9,990          0
+    visits                  730        899
+    purchases                10          0
+    spend_cents           9,990          0
+
+    Assignment check: passed (planned split 50:50, p = 1.0000)
+
+    Adjusted for earlier behavior, with 95% intervals. Spending is in cents.
+    Measure              control  treatment            change                lift  variance cut
+    spend-per-user             -          -   too little data
+    purchases-per-user         -          -   too little data
+    visits-per-user       3.5609     4.5841  +1.0233 ± 0.1504  +23.84% to +33.99%           82%
+    spend-per-visit            -          -   too little data
+    purchases-per-visit        -          -   too little data
+    spend-per-purchase         -          -   too little data
+
+    Goal       visits-per-user lift is above 0%    met
+    Protected  spend-per-user falls by at most 2%  unclear
+
+    Recommendation: wait
+    The goal is met, but a protected measure may be worse than its margin allows.
+
+    """
+  expect_readout(export_of(ten_subscribers), more_visits, readout)
+}
+
+const many_subscribers: Str = embed "samples/many_subscribers.tally"
+
+test "nor do 99 in a group, but 100 do" with scenarios {
+  (last_user, line) = each(
+    (
+      "treatment,2,0,0,4,0,0",
+      "wait: treatment beats control on visits-per-user (+16.67% to +27.77%). "
+        + "The goal is met, but a protected measure may be worse than its margin allows.\n",
+    ),
+    (
+      "treatment,2,1,999,4,1,980",
+      "launch: treatment beats control on visits-per-user (+16.75% to +27.86%). "
+        + "Every criterion is met.\n",
+    ),
+  )
+  expect_readout(export_of(many_subscribers) + last_user, "{more_visits} --brief", line)
+}

@@ -1,8 +1,19 @@
 import random
 import ./rows { Group, User }
+import ./sums { Subtotal }
 
+// Adds them all at once, so that a simulated shop's many idle users cost next to nothing.
 fn Experiment.add_users(edit self, group: Group, count: Size, values: [Int; 6]) {
-  for _ in 0..count { @add(User { group, values }) }
+  var subtotal = Subtotal { users: count }
+  for b, value in values {
+    subtotal.totals[b] = i128(value) * count
+    for a in 0..=b {
+      subtotal.products[sums.pair_index(a, b)] = subtotal.totals[b] * values[a]
+    }
+  }
+
+  edit own = if group == :control { @control } else { @treatment }
+  own.add_subtotal(subtotal)
 }
 
 // Users who made one visit and one purchase each, and have no past.
@@ -350,4 +361,81 @@ test "with a handful of users, an interval is wide enough or isn't given" {
   }
 
   expect missed <= 0.05
+}
+
+// How many runs had a lift that was wholly below the true one, which can give a wrong stop, or
+// wholly above it, which can give a wrong launch.
+type Misses { too_low: Set<Int> = Set(), too_high: Set<Int> = Set() }
+
+fn Misses.note(edit self, run: Int, found: Estimate?, truth: F64) {
+  lift = found?.lift else return
+  if F64(lift.high) < truth { @too_low.add(run) }
+  if F64(lift.low) > truth { @too_high.add(run) }
+}
+
+const runs = 1000
+
+// One in 40 is 25, and this limit is three standard deviations from that.
+fn Misses.expect_one_in_40(self) { expect @too_low.size <= 39 and @too_high.size <= 39 }
+
+// Shops whose only buyers are subscribers. The treatment gains a visit for each user, on top of a
+// mean of 3.
+// - `share`: of the users who paid before.
+// - `lapse`: the chance that a subscriber leaves anyway.
+// - `loss`: the chance that the treatment loses one who'd have stayed.
+// - `extra`: the most cents that are added to a bill of 999.
+table Club   | control: Int | treatment: Int | share: F64 | lapse: F64 | loss: F64 | extra: Int {
+  ten        | 1000         | 1000           | 0.01       | 0.0        | 0.1       | 0
+  lapsing    | 1000         | 1000           | 0.01       | 0.02       | 0.1       | 0
+  metered    | 1000         | 1000           | 0.01       | 0.0        | 0.1       | 50
+  handful    | 500          | 500            | 0.006      | 0.0        | 0.3       | 0
+  small_loss | 500          | 500            | 0.1        | 0.0        | 0.02      | 0
+  canary     | 1800         | 200            | 0.05       | 0.0        | 0.1       | 0
+}
+
+fn Club.simulated(self, edit rng: random.Rng) -> Experiment {
+  var experiment = Experiment {}
+  for group in Group.all {
+    is_treated = group == :treatment
+    var idle_by_visits = [0; 7]
+    for _ in 0..if is_treated { @treatment } else { @control } {
+      visits = rng.between(1, 5) + Int(is_treated)
+      if rng.chance(@share) {
+        paid = Int(not rng.chance(@lapse) and not (is_treated and rng.chance(@loss)))
+        (before, during) = (999 + rng.between(0, @extra), 999 + rng.between(0, @extra))
+        experiment.add_users(group, 1, [before, 3, 1, paid * during, visits, paid])
+      } else {
+        idle_by_visits[visits] += 1
+      }
+    }
+
+    for visits, count in idle_by_visits {
+      experiment.add_users(group, count, [0, 3, 0, 0, visits, 0])
+    }
+  }
+
+  experiment
+}
+
+fn Club.true_lift(self, measure: Measure) -> F64 {
+  match measure {
+    :spend_per_user | :purchases_per_user => -100.0 * @loss
+    :visits_per_user => 100.0 / 3.0
+    :spend_per_visit | :purchases_per_visit => 75.0 * (1.0 - @loss) - 100.0
+    :spend_per_purchase => 0.0
+  }
+}
+
+test "a lift seldom misses on either side when a few buyers mostly do what they did before" {
+  set_time_limit(120s)
+  club = each(Club.all)
+  var rng = random.new(4), misses = List.filled(measure_count, Misses {})
+  for run in 0..runs {
+    experiment = club.simulated(edit rng)
+    for measure in Measure.all {
+      misses[Int(measure)].note(run, estimate(experiment, measure, 0.05), club.true_lift(measure))
+    }
+  }
+
+  for counted in misses { counted.expect_one_in_40() }
 }

@@ -49,6 +49,9 @@
   buyer gives no spend per purchase.
 - A measure that's 0 for everyone has too little data too. One in which no user differs from the rest
   of their group after the adjustment, as with a fixed price, needs 30 (effective) users in each.
+- A group's "buyers" are the effective number of users in its purchases, or 0 with no purchases.
+  While either group has under 100, a measure whose unrounded variance cut is over 90% has too little
+  data as well. Visits per user is exempt.
 - A lift is "unknown" unless the control group's level is clearly above 0. A criterion on a measure
   with an unknown lift or too little data is unclear, so it blocks a launch.
 - After a failed assignment check the estimates are still printed, with a warning, but the criteria

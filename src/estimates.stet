@@ -55,15 +55,27 @@ fn estimate(experiment: Experiment, measure: Measure, miss_chance: MissChance) -
     return none
   }
 
-  t = student.critical_value(miss_chance, adjusted.degrees_of_freedom)
   (variance, raw_variance) = (adjusted.variance_of_change(), unadjusted.variance_of_change())
+  variance_cut: F64? = if unadjusted.has_spread() { 1.0 - variance / raw_variance } else { none }
+  if variance_cut is some(cut)
+      and is_too_well_predicted(measure, cut, min(control.buyers(), treatment.buyers())) {
+    return none
+  }
+
+  t = student.critical_value(miss_chance, adjusted.degrees_of_freedom)
   Estimate {
     control: adjusted.control,
     treatment: adjusted.treatment,
     half_width: t * variance.sqrt(),
     lift: adjusted.lift(t),
-    variance_cut: if unadjusted.has_spread() { 1.0 - variance / raw_variance } else { none },
+    variance_cut,
   }
+}
+
+// A few buyers can all do what they did before by chance, which leaves next to no spread. That
+// doesn't show how seldom one leaves. Visits per user rests on all the users.
+fn is_too_well_predicted(measure: Measure, variance_cut: F64, fewest_buyers: F64) -> Bool {
+  measure != :visits_per_user and fewest_buyers < 100.0 and variance_cut > 0.9
 }
 
 // A measure in one group.

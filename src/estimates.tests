@@ -89,7 +89,7 @@ test "there's no percentage of a level that may be 0, or is below it" {
 
 test "rounding makes no winner of users who did just what they did before" (seed: u16) {
   var rng = random.new(seed), experiment = Experiment {}
-  for i in 0..100 {
+  for i in 0..300 {
     (cents, visits, purchases) = (rng.between(500, 999), rng.between(5, 9), rng.between(1, 3))
     experiment.add_users(Group.all[i % 2], 1, [cents, visits, purchases, cents, visits, purchases])
   }
@@ -438,4 +438,37 @@ test "a lift seldom misses on either side when a few buyers mostly do what they 
   }
 
   for counted in misses { counted.expect_one_in_40() }
+}
+
+// With 40 users in a group the cut is 1 - 39/38 * 1000² / (1000² + habit²), or 90% at 3043.5.
+test "with few buyers, a variance cut of just over 90% is too little data" {
+  habit = each(3043, 3044)
+  var experiment = Experiment {}
+  for group in Group.all {
+    for before in [9000 - habit, 9000 + habit] {
+      for noise in [-1000, 1000] {
+        experiment.add_users(group, 10, [before, 0, 0, before + noise, 1, 1])
+      }
+    }
+  }
+
+  found = estimate(experiment, each(:spend_per_user, :spend_per_visit, :spend_per_purchase), 0.05)
+  expect (found is none) == (habit == 3044)
+}
+
+// If one of 100 buyers buys twice, they count as 101² / 103, or 99.04.
+test "it takes 100 effective buyers in each group to trust it, except for visits" {
+  (small, measure) = (each(Group.all), each(Measure.all))
+  (buyers, most_purchases, is_enough) = each((99, 1, false), (100, 2, false), (100, 1, true))
+  var experiment = Experiment {}
+  for group in Group.all {
+    experiment.add_users(group, 500, [0, 3, 0, 0, 3, 0])
+    for i in 0..if group == small { buyers } else { 200 } {
+      (cents, visits, purchases) = (900 + i, 1 + i % 5, if i == 0 { most_purchases } else { 1 })
+      experiment.add_users(group, 1, [cents, visits, purchases, cents, visits, purchases])
+    }
+  }
+
+  expect (estimate(experiment, measure, 0.05) is not none)
+    == (is_enough or measure == :visits_per_user)
 }

@@ -81,6 +81,9 @@ pub fn Moments.rounding(self, mix: Mix) -> F64 {
 // Kish's effective sample size, with the column as the users' weights.
 pub fn Moments.effective_size(self, column: Column) -> F64 { @effective_sizes[Int(column)] }
 
+// The effective number of users who bought, which is 0 if nobody did.
+pub fn Moments.buyers(self) -> F64 { @effective_size(:purchases) }
+
 fn dot(values: [F64; column_count], mix: Mix) -> F64 {
   var sum = 0.0
   for i in 0..column_count { sum += values[i] * mix.weights[i] }

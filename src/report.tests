@@ -69,16 +69,17 @@ fn by_hand(text: Str, goal: Measure) -> Text {
   "{line}: {outcome} on {goal.label} ({cell}). {lines[at + 1..].join(" ")}\n"
 }
 
-// The treatment group spends about 20% more, and visits about 20% less.
+// The treatment group spends about 20% more, and visits about 20% less. Spending has enough noise
+// that so few buyers get a lift.
 fn trade_off(seed: Int, control: Int, treatment: Int) -> Experiment {
   var rng = random.new(seed), experiment = Experiment {}
   for i in 0..control + treatment {
     is_treated = i >= control
     (cents, visits) = (rng.between(800, 1200), rng.between(8, 12))
-    during = if is_treated { (cents + 200, visits - 2) } else { (cents, visits) }
+    during = if is_treated { (cents + 230, visits - 2) } else { (cents, visits) }
     experiment.add(User {
       group: if is_treated { :treatment } else { :control },
-      values: [cents, visits, 1, during.0 + rng.below(50), during.1 + rng.below(2), 1],
+      values: [cents, visits, 1, during.0 + rng.below(300), during.1 + rng.below(2), 1],
     })
   }
 

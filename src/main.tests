@@ -669,3 +669,56 @@ test "nor do 99 in a group, but 100 do" with scenarios {
   )
   expect_readout(export_of(many_subscribers) + last_user, "{more_visits} --brief", line)
 }
+
+const bundle_in_treatment: Str = embed "samples/bundle_in_treatment.tally"
+
+test "a bundle with few buyers isn't stopped for harm" with scenarios {
+  options = "--split 4:1 --protect spend-per-user=0 --min-users 100 --day 10/14"
+  readout = """
+    Totals              control  treatment
+    users                   600        150
+    visits_before             0          0
+    purchases_before          0          0
+    spend_cents_before        0          0
+    visits                1,491        394
+    purchases               240          7
+    spend_cents         688,664     58,616
+
+    Assignment check: passed (planned split 4:1, p = 1.0000)
+    Plan: day 10 of 14. The intervals allow for a look on every day.
+
+    Adjusted for earlier behavior, with 95% intervals. Spending is in cents.
+    Measure              control  treatment               change                   lift  variance cut
+    spend-per-user       1147.77     390.77     -757.00 ± 642.83    -117.29% to +44.14%            0%
+    purchases-per-user   0.40000    0.04667   -0.35333 ± 0.11010     -99.95% to -74.40%            0%
+    visits-per-user       2.4850     2.6267     +0.1417 ± 0.2792      -5.43% to +17.68%            0%
+    spend-per-visit       461.88     148.77     -313.11 ± 248.65    -116.55% to +37.02%            0%
+    purchases-per-visit  0.16097    0.01777   -0.14320 ± 0.04705    -100.02% to -74.08%            0%
+    spend-per-purchase   2869.43    8373.71  +5504.28 ± 14745.50  -324.85% to +1099.42%            0%
+
+    Goal       spend-per-user lift is above 0%     unclear  needs about +39.9% on day 14
+    Protected  spend-per-user falls by at most 0%  unclear  needs about +39.9% on day 14
+
+    Recommendation: wait
+    It isn't yet clear whether the goal is met.
+
+    """
+  expect_readout(export_of(bundle_in_treatment), options, readout)
+}
+
+const bundle_in_control: Str = embed "samples/bundle_in_control.tally"
+
+test "nor is it beaten when it's the control" with scenarios {
+  line = "wait: no clear winner on spend-per-user (-111.13% to +594.75%). "
+    + "It isn't yet clear whether the goal is met.\n"
+  expect_readout(export_of(bundle_in_control), "--split 1:4 --min-users 100 --brief", line)
+}
+
+const broken_checkout: Str = embed "samples/broken_checkout.tally"
+
+test "a checkout that sells nothing is stopped early" with scenarios {
+  options = "--split 4:1 --protect spend-per-user=0 --day 3/14 --brief"
+  line = "stop (day 3 of 14): control beats treatment on spend-per-user (-100.00% to -54.22%). "
+    + "A protected measure is shown to be worse than its margin allows.\n"
+  expect_readout(export_of(broken_checkout), options, line)
+}

@@ -1,4 +1,5 @@
 import random
+import ./plan { Day }
 import ./rows { Group, User }
 import ./sums { Subtotal }
 
@@ -471,4 +472,47 @@ test "it takes 100 effective buyers in each group to trust it, except for visits
 
   expect (estimate(experiment, measure, 0.05) is not none)
     == (is_enough or measure == :visits_per_user)
+}
+
+// Shops in which one group places fewer but larger orders, for the same spend per user. Each user
+// visits once, and 6% of the other group buy at a mean of $30.
+// - `users`, `others`: how many join that group, and the other, on each day.
+// - `size`: how many times larger its orders are.
+table Bundle | users: Int | others: Int | size: F64 {
+  canary     | 100        | 900         | 4.0
+  smaller    | 100        | 900         | 2.0
+  even       | 200        | 200         | 4.0
+}
+
+fn Experiment.add_shoppers(edit self, edit rng: random.Rng, group: Group, users: Int, size: F64) {
+  var idle = users
+  for _ in 0..users {
+    if rng.chance(0.06 / size) {
+      cents = (3000.0 * size * (rng.normal() - 0.5).exp()).to_int() else panic("it's finite")
+      @add_users(group, 1, [0, 0, 0, cents, 1, 1])
+      idle -= 1
+    }
+  }
+
+  @add_users(group, idle, [0, 0, 0, 0, 1, 0])
+}
+
+test "over 14 daily looks, fewer but larger orders seldom seem to change spending" {
+  set_time_limit(120s)
+  bundle = each(Bundle.all)
+  var rng = random.new(5), as_treatment = Misses {}, as_control = Misses {}
+  for run in 0..runs {
+    var experiment = Experiment {}
+    for number in 1..=14 {
+      experiment.add_shoppers(edit rng, :control, bundle.others, 1.0)
+      experiment.add_shoppers(edit rng, :treatment, bundle.users, bundle.size)
+      swapped = Experiment { control: experiment.treatment, treatment: experiment.control }
+      miss_chance = Day { number, last: 14 }.miss_chance(95)
+      as_treatment.note(run, estimate(experiment, :spend_per_user, miss_chance), 0.0)
+      as_control.note(run, estimate(swapped, :spend_per_user, miss_chance), 0.0)
+    }
+  }
+
+  as_treatment.expect_one_in_40()
+  as_control.expect_one_in_40()
 }

@@ -52,6 +52,9 @@
 - A group's "buyers" are the effective number of users in its purchases, or 0 with no purchases.
   While either group has under 100, a measure whose unrounded variance cut is over 90% has too little
   data as well. Visits per user is exempt.
+- If both groups have purchases, and one has under 500 buyers and over 1.25 times the other's spend
+  per purchase by the plain totals, then for spend per user and spend per visit the lift's end that
+  favors it lies twice as far from the estimated lift, before rounding. Nothing else moves.
 - A lift is "unknown" unless the control group's level is clearly above 0. A criterion on a measure
   with an unknown lift or too little data is unclear, so it blocks a launch.
 - After a failed assignment check the estimates are still printed, with a warning, but the criteria

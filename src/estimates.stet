@@ -4,7 +4,7 @@ import ./measures { Lift, Measure, Percent, measure_count }
 import ./moments { Mix, Moments, Regression }
 import ./rows { Column }
 import ./student
-import ./sums { Experiment }
+import ./sums { Experiment, Sums }
 
 pub type Confidence = Percent where 50 <= it < 100
 
@@ -63,11 +63,16 @@ fn estimate(experiment: Experiment, measure: Measure, miss_chance: MissChance) -
   }
 
   t = student.critical_value(miss_chance, adjusted.degrees_of_freedom)
+  doubled = DoubledEnds {
+    low: may_be_understated(measure, experiment.control, control.buyers(), experiment.treatment),
+    high: may_be_understated(measure, experiment.treatment, treatment.buyers(), experiment.control),
+  }
+
   Estimate {
     control: adjusted.control,
     treatment: adjusted.treatment,
     half_width: t * variance.sqrt(),
-    lift: adjusted.lift(t),
+    lift: adjusted.lift(t, doubled),
     variance_cut,
   }
 }
@@ -77,6 +82,29 @@ fn estimate(experiment: Experiment, measure: Measure, miss_chance: MissChance) -
 fn is_too_well_predicted(measure: Measure, variance_cut: F64, fewest_buyers: F64) -> Bool {
   measure != :visits_per_user and fewest_buyers < 100.0 and variance_cut > 0.9
 }
+
+// A group whose few buyers place the larger orders may be short of them by chance. Its spending
+// then looks both too low and too sure, and the other group's smaller orders don't make up for
+// that.
+fn may_be_understated(measure: Measure, group: Sums, buyers: F64, other: Sums) -> Bool {
+  measure is :spend_per_user | :spend_per_visit
+    and buyers < 500.0
+    and has_larger_orders(group, other)
+}
+
+// Whether both groups have purchases, and this one's spend per purchase is over 5/4 of the other's.
+// It's worked out in whole numbers, so a tie is never over.
+fn has_larger_orders(group: Sums, other: Sums) -> Bool {
+  (purchases, other_purchases) = (group.total(:purchases), other.total(:purchases))
+  if purchases.is_zero() or other_purchases.is_zero() { return false }
+
+  own = group.total(:spend_cents).mul(other_purchases).mul_int(4)
+  own.compare(other.total(:spend_cents).mul(purchases).mul_int(5)) > 0
+}
+
+// The ends of a lift that lie twice as far from the estimated lift as the spreads would put them.
+// The low end favors the control group, and the high end the treatment group.
+type DoubledEnds { low: Bool, high: Bool }
 
 // A measure in one group.
 // - `influence`: how a small change in the group's means moves the level, to first order.
@@ -210,15 +238,17 @@ const percent_slack = 0.0001
 
 // Covers the intervals by both spreads. Its ends are rounded outward, so the decision goes by the
 // very numbers that are printed, and a float's last digits can't make a winner.
-fn Comparison.lift(self, t: F64) -> Lift? {
+fn Comparison.lift(self, t: F64, doubled: DoubledEnds) -> Lift? {
   (own_low, own_high) = try @ratios_by_own_spread(t)
   (pooled_low, pooled_high) = @ratios_by_pooled_spread(t)
+  var low = min(own_low, pooled_low), high = max(own_high, pooled_high)
+  ratio = @treatment / @control
+  if doubled.low { low -= ratio - low }
+  if doubled.high { high += high - ratio }
+
   Lift {
-    low: try Percent.from_float(100.0 * (min(own_low, pooled_low) - 1.0) + percent_slack, :floor),
-    high: try Percent.from_float(
-      100.0 * (max(own_high, pooled_high) - 1.0) - percent_slack,
-      :ceiling,
-    ),
+    low: try Percent.from_float(100.0 * (low - 1.0) + percent_slack, :floor),
+    high: try Percent.from_float(100.0 * (high - 1.0) - percent_slack, :ceiling),
   }
 }
 

@@ -32,15 +32,17 @@ fn estimated(experiment: Experiment, measure: Measure) -> Estimate {
 test "with no earlier behavior it's a t interval, worked by hand" {
   // The variances of the means are 250 / 5 and 1000 / 5, and t is 2.776445 at 4 degrees of freedom.
   experiment = spenders([80, 90, 100, 110, 120], [110, 130, 150, 170, 190])
-  found = estimated(experiment, each(:spend_per_user, :spend_per_visit, :spend_per_purchase))
+  measure: Measure = each(:spend_per_user, :spend_per_visit, :spend_per_purchase)
+  found = estimated(experiment, measure)
   expect found.control == 100.0 and found.treatment == 150.0
   expect found.half_width.is_near(43.89945, 1e-4)
   expect found.variance_cut == 0.0
 
   // By each group's own spread, (150 - 100 r)² = t² (200 + 50 r²) has the roots 1.05598 and
   // 2.06428. By the pooled spread, (150 - 100 r)² = t² 250 r has 1.05013 and 2.14258, which are
-  // wider.
-  expect found.lift == Lift { low: 5.01, high: 114.26 }
+  // wider. For the treatment's larger orders, twice as far from 1.5 is 2.78516.
+  high: Percent = if measure is :spend_per_purchase { 114.26 } else { 178.52 }
+  expect found.lift == Lift { low: 5.01, high }
 }
 
 test "a small group's own spread can widen an interval, but can't narrow it" {
@@ -49,8 +51,9 @@ test "a small group's own spread can widen an interval, but can't narrow it" {
   widened = estimated(spenders(steady, [130, 150, 170]), :spend_per_user)
   expect widened.half_width.is_near(4.302653 * (4.0 / 9.0 + 400.0 / 3.0).sqrt(), 1e-4)
 
-  // (150 - 100 r)² = t² (400 / 3 + 4 r² / 9) has the roots 1.00234 and 2.00013.
-  expect widened.lift == Lift { low: 0.23, high: 100.02 }
+  // (150 - 100 r)² = t² (400 / 3 + 4 r² / 9) has the roots 1.00234 and 2.00013. The second is
+  // moved twice as far from 1.5.
+  expect widened.lift == Lift { low: 0.23, high: 150.03 }
 
   // The pooled variance is (9 * 4 + 3 * 0) / 12.
   pooled = estimated(spenders(steady, [150, 150, 150]), :spend_per_user)
@@ -515,4 +518,31 @@ test "over 14 daily looks, fewer but larger orders seldom seem to change spendin
 
   as_treatment.expect_one_in_40()
   as_control.expect_one_in_40()
+}
+
+// Everyone buys once, so spend per purchase shows what the lift would be with no end doubled.
+test "an end is doubled for under 500 buyers whose orders are over a quarter larger" {
+  (larger, buyers, extra_cent) = (each(Group.all), each(499, 500), each(0, 1))
+  var experiment = Experiment {}
+  for group in Group.all {
+    (users, cents) = if group == larger { (buyers, 1250) } else { (450, 1000) }
+    for step in [-500, 500] {
+      experiment.add_users(group, 200, [0, 0, 0, cents + step, 1, 1])
+    }
+
+    experiment.add_users(group, users - 401, [0, 0, 0, cents, 1, 1])
+    experiment.add_users(group, 1, [0, 0, 0, cents + extra_cent * Int(group == larger), 1, 1])
+  }
+
+  plain = estimated(experiment, :spend_per_purchase)
+  found = estimated(experiment, each(:spend_per_user, :spend_per_visit))
+  (some(usual), some(lift)) = (plain.lift, found.lift) else panic("the levels are far from 0")
+  expect found.half_width.is_near(plain.half_width, 1e-6)
+  if buyers == 500 or extra_cent == 0 {
+    expect lift == usual
+  } else if larger == :treatment {
+    expect lift.low == usual.low and (2 * usual.high - 25 - lift.high).abs() <= 0.01
+  } else {
+    expect lift.high == usual.high and (2 * usual.low + 20 - lift.low).abs() <= 0.01
+  }
 }

@@ -722,3 +722,36 @@ test "a checkout that sells nothing is stopped early" with scenarios {
     + "A protected measure is shown to be worse than its margin allows.\n"
   expect_readout(export_of(broken_checkout), options, line)
 }
+
+const two_prices: Str = embed "samples/two_prices.tally"
+
+test "twelve buyers who all chose the cheaper product don't lose on order size" with scenarios {
+  readout = """
+    Totals              control  treatment
+    users                   200        200
+    visits_before             0          0
+    purchases_before          0          0
+    spend_cents_before        0          0
+    visits                  486        491
+    purchases                12         60
+    spend_cents          11,988    131,148
+
+    Assignment check: passed (planned split 50:50, p = 1.0000)
+
+    Adjusted for earlier behavior, with 95% intervals. Spending is in cents.
+    Measure              control  treatment              change                   lift  variance cut
+    spend-per-user         59.94     655.74    +595.80 ± 272.72  +202.56% to +6717.10%            0%
+    purchases-per-user   0.06000    0.30000  +0.24000 ± 0.07215  +193.86% to +1039.41%            0%
+    visits-per-user       2.4300     2.4550    +0.0250 ± 0.2251      -7.89% to +10.81%            0%
+    spend-per-visit        24.67     267.10    +242.44 ± 113.30  +194.55% to +6778.70%            0%
+    purchases-per-visit  0.02469    0.12220  +0.09751 ± 0.03117  +182.65% to +1019.63%            0%
+    spend-per-purchase    999.00    2185.80  +1186.80 ± 1938.70    -36.21% to +650.41%            0%
+
+    Goal  spend-per-purchase lift is above 0%  unclear
+
+    Recommendation: wait
+    It isn't yet clear whether the goal is met.
+
+    """
+  expect_readout(export_of(two_prices), "--goal spend-per-purchase --min-users 100", readout)
+}

@@ -546,3 +546,35 @@ test "an end is doubled for under 500 buyers whose orders are over a quarter lar
     expect lift.high == usual.high and (2 * usual.low + 20 - lift.low).abs() <= 0.01
   }
 }
+
+// Each ratio's numerator is usually small and now and then ten times that, in both groups alike.
+// Only the chance that a user counts in its denominator differs.
+table rare_large(ratio: Measure, is_large: Bool) -> [Int; 6] {
+  :purchases_per_visit | false => [0, 0, 0, 999, 10, 1]
+  :purchases_per_visit | true  => [0, 0, 0, 9990, 10, 10]
+  _                    | false => [0, 0, 0, 999, 1, 1]
+  _                    | true  => [0, 0, 0, 9900, 1, 1]
+}
+
+test "a ratio seldom seems to change when only the number of users in its denominator does" {
+  set_time_limit(120s)
+  ratio: Measure = each(:spend_per_purchase, :spend_per_visit, :purchases_per_visit)
+  chances = each([0.03, 0.0075], [0.005, 0.02], [0.1, 0.01])
+  idle = [0, 0, 0, 0, Int(ratio is :spend_per_purchase), 0]
+  var rng = random.new(6), misses = Misses {}
+  for run in 0..runs {
+    var experiment = Experiment {}
+    for group in Group.all {
+      var active = 0, large = 0
+      for _ in 0..2000 { active += Int(rng.chance(chances[Int(group)])) }
+      for _ in 0..active { large += Int(rng.chance(0.1)) }
+      experiment.add_users(group, 2000 - active, idle)
+      experiment.add_users(group, active - large, rare_large(ratio, false))
+      experiment.add_users(group, large, rare_large(ratio, true))
+    }
+
+    misses.note(run, estimate(experiment, ratio, 0.05), 0.0)
+  }
+
+  misses.expect_one_in_40()
+}

@@ -52,6 +52,9 @@
 - A group's "buyers" are the effective number of users in its purchases, or 0 with no purchases.
   While either group has under 100, a measure whose unrounded variance cut is over 90% has too little
   data as well. Visits per user is exempt.
+- An interval covers the spread of both groups together, with each group weighed by its users. For
+  the three ratios it also covers that spread with each weighed by the effective number of users in
+  the denominator. The wider counts, for the change, the lift and the variance cut alike.
 - If both groups have purchases, and one has under 500 buyers and over 1.25 times the other's spend
   per purchase by the plain totals, then for spend per user and spend per visit the lift's end that
   favors it lies twice as far from the estimated lift, before rounding. Nothing else moves.

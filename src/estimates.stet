@@ -142,7 +142,9 @@ fn level_in(group: Moments, regression: Regression, measure: Measure) -> Level? 
 }
 
 // The two groups' levels, and their errors.
-// - `pooled_variance`: the change's variance if both groups had the spread of all the users.
+// - `pooled_by_users`: the change's variance if both groups had the spread of all the users.
+// - `pooled_by_effective_users`: the same, with each group weighed by the effective number of users
+//   in a ratio's denominator, such as its buyers.
 // - `rounding`: how much of the change's variance is there to allow for rounding.
 // - `fewest_users`: the effective number of users in the group that has fewer.
 type Comparison {
@@ -151,7 +153,8 @@ type Comparison {
   control_variance: F64,
   treatment_variance: F64,
   covariance: F64,
-  pooled_variance: F64,
+  pooled_by_users: F64,
+  pooled_by_effective_users: F64,
   rounding: F64,
   fewest_users: F64,
   degrees_of_freedom: F64,
@@ -171,7 +174,8 @@ fn compare(regression: Regression, measure: Measure) -> Comparison? {
     control_variance: 0.0,
     treatment_variance: 0.0,
     covariance: 0.0,
-    pooled_variance: 0.0,
+    pooled_by_users: 0.0,
+    pooled_by_effective_users: 0.0,
     rounding: 0.0,
     fewest_users: min(control.effective_users, treatment.effective_users),
     degrees_of_freedom: min(control.degrees_of_freedom, treatment.degrees_of_freedom),
@@ -181,6 +185,7 @@ fn compare(regression: Regression, measure: Measure) -> Comparison? {
   comparison.add_error_from(
     regression.control,
     control_share,
+    control.effective_users / treatment.effective_users,
     control.variance_factor * regression.slope_penalty(),
     on_control: control.influence.plus(control_share - 1.0, control_fit),
     on_treatment: Mix.zero().plus(control_share, treatment_fit),
@@ -190,6 +195,7 @@ fn compare(regression: Regression, measure: Measure) -> Comparison? {
   comparison.add_error_from(
     regression.treatment,
     treatment_share,
+    treatment.effective_users / control.effective_users,
     treatment.variance_factor * regression.slope_penalty(),
     on_control: Mix.zero().plus(treatment_share, control_fit),
     on_treatment: treatment.influence.plus(treatment_share - 1.0, treatment_fit),
@@ -198,10 +204,12 @@ fn compare(regression: Regression, measure: Measure) -> Comparison? {
   comparison
 }
 
+// - `effective_odds`: the group's effective users for each of the other group's.
 fn Comparison.add_error_from(
   edit self,
   group: Moments,
   share: F64,
+  effective_odds: F64,
   factor: F64,
   on_control: Mix,
   on_treatment: Mix,
@@ -216,13 +224,17 @@ fn Comparison.add_error_from(
 
   on_change = on_treatment.plus(-1.0, on_control)
   change_scatter = group.scatter(on_change, on_change) + group.rounding(on_change)
-  @pooled_variance += factor * change_scatter * share / (1.0 - share)
+  @pooled_by_users += factor * change_scatter * share / (1.0 - share)
+  @pooled_by_effective_users += factor * change_scatter * effective_odds
   @rounding += factor * (control_rounding + treatment_rounding)
 }
 
 // A small group that happens to lack the rare buyers or large orders has both too low a level and
 // too low a spread. So its own spread can widen an interval, but can't narrow it.
-fn Comparison.variance_of_change(self) -> F64 { max(@variance_of_gap(1.0), @pooled_variance) }
+fn Comparison.variance_of_change(self) -> F64 { max(@variance_of_gap(1.0), @pooled_variance()) }
+
+// Groups of one size can have very different numbers of buyers, so the wider weighing counts.
+fn Comparison.pooled_variance(self) -> F64 { max(@pooled_by_users, @pooled_by_effective_users) }
 
 // Whether the users differ by more than rounding could account for.
 fn Comparison.has_spread(self) -> Bool { @variance_of_gap(1.0) > 2.0 * @rounding }
@@ -268,7 +280,7 @@ fn Comparison.ratios_by_own_spread(self, t: F64) -> (F64, F64)? {
 // variance. It still has a width when the treatment group has no buyer.
 fn Comparison.ratios_by_pooled_spread(self, t: F64) -> (F64, F64) {
   ratio = @treatment / @control
-  shift = t * t * @pooled_variance / (2.0 * @control * @control)
+  shift = t * t * @pooled_variance() / (2.0 * @control * @control)
   reach = (shift * (shift + 2.0 * ratio.abs())).sqrt()
   (ratio + shift - reach, ratio + shift + reach)
 }

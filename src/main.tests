@@ -268,9 +268,9 @@ test "a plan widens the intervals, even on its last day" with scenarios {
     spend-per-user       12424.12   15472.91  +3048.79 ± 2936.41  +0.80% to +53.86%           25%
     purchases-per-user     4.9598     5.9152    +0.9554 ± 1.0092  -1.01% to +43.66%            8%
     visits-per-user        11.560     11.965      +0.405 ± 0.963  -4.64% to +12.47%           59%
-    spend-per-visit       1074.75    1293.18    +218.43 ± 224.43  -0.53% to +45.52%           15%
-    purchases-per-visit   0.42905    0.49438  +0.06533 ± 0.07517  -2.16% to +35.63%           -4%
-    spend-per-purchase    2504.97    2615.78    +110.82 ± 191.63  -3.17% to +12.54%           73%
+    spend-per-visit       1074.75    1293.18    +218.43 ± 224.89  -0.55% to +45.57%           15%
+    purchases-per-visit   0.42905    0.49438  +0.06533 ± 0.07529  -2.16% to +35.67%           -5%
+    spend-per-purchase    2504.97    2615.78    +110.82 ± 191.78  -3.17% to +12.55%           73%
 
     Goal       spend-per-user lift is above 0%          met
     Protected  visits-per-user falls by at most 5%      met
@@ -305,9 +305,9 @@ test "a failed assignment check says to wait, even on the last day" with scenari
     spend-per-user       13179.24   21419.98  +8240.74 ± 4529.51  +24.22% to +112.65%           53%
     purchases-per-user     4.6203     8.6474    +4.0272 ± 1.5282  +47.05% to +141.02%           24%
     visits-per-user        10.488     10.712      +0.225 ± 1.714   -12.95% to +21.41%           48%
-    spend-per-visit       1256.64    1999.55    +742.91 ± 307.82  +30.40% to +101.10%           58%
+    spend-per-visit       1256.64    1999.55    +742.91 ± 309.70  +30.40% to +101.10%           58%
     purchases-per-visit   0.44054    0.80723  +0.36669 ± 0.09901  +51.17% to +130.88%          -17%
-    spend-per-purchase    2852.49    2477.04    -375.45 ± 404.86    -24.52% to +1.18%           40%
+    spend-per-purchase    2852.49    2477.04    -375.45 ± 404.86    -24.69% to +1.18%           44%
 
     Recommendation: wait
     There's no winner. The group sizes don't fit the planned split, so the estimates can't be
@@ -407,9 +407,9 @@ test "a plan that ends with a protected measure still unclear says to stop" with
     spend-per-user       10615.95   13895.87  +3279.92 ± 2900.67  +3.14% to +68.54%           36%
     purchases-per-user     4.3406     5.7094    +1.3688 ± 1.1363  +4.74% to +67.43%           14%
     visits-per-user        11.168     11.632      +0.464 ± 1.069  -5.18% to +14.78%           64%
-    spend-per-visit        950.55    1194.65    +244.10 ± 231.44  +1.18% to +57.29%           22%
-    purchases-per-visit   0.38866    0.49084  +0.10219 ± 0.09008  +2.79% to +55.88%          -16%
-    spend-per-purchase    2445.72    2433.87     -11.86 ± 204.46   -8.57% to +8.22%           69%
+    spend-per-visit        950.55    1194.65    +244.10 ± 231.48  +1.18% to +57.29%           22%
+    purchases-per-visit   0.38866    0.49084  +0.10219 ± 0.09039  +2.72% to +55.88%          -16%
+    spend-per-purchase    2445.72    2433.87     -11.86 ± 204.71   -8.57% to +8.23%           69%
 
     Goal       spend-per-user lift is above 0%          met
     Protected  visits-per-user falls by at most 5%      unclear
@@ -443,9 +443,9 @@ test "an unclear criterion says what the last day would have to show" with scena
     spend-per-user       12424.12   15472.91  +3048.79 ± 4307.20  -9.31% to +69.71%           25%
     purchases-per-user     4.9598     5.9152    +0.9554 ± 1.4803  -9.57% to +56.62%            8%
     visits-per-user        11.560     11.965      +0.405 ± 1.413  -8.21% to +17.02%           59%
-    spend-per-visit       1074.75    1293.18    +218.43 ± 330.11  -9.66% to +59.07%           15%
-    purchases-per-visit   0.42905    0.49438  +0.06533 ± 0.11056  -9.69% to +46.41%           -4%
-    spend-per-purchase    2504.97    2615.78    +110.82 ± 282.83  -6.70% to +16.62%           73%
+    spend-per-visit       1074.75    1293.18    +218.43 ± 330.79  -9.66% to +59.16%           15%
+    purchases-per-visit   0.42905    0.49438  +0.06533 ± 0.11075  -9.69% to +46.47%           -5%
+    spend-per-purchase    2504.97    2615.78    +110.82 ± 283.06  -6.70% to +16.63%           73%
 
     Goal       spend-per-user lift is above 0%          unclear  needs about +16.8% on day 14
     Protected  visits-per-user falls by at most 5%      unclear  needs about +0.9% on day 14
@@ -481,8 +481,8 @@ test "harm stops the test on its first day" with scenarios {
     purchases-per-user     4.8528     3.1139    -1.7389 ± 2.1222  -63.06% to +11.64%           -3%
     visits-per-user        11.032      7.101      -3.931 ± 2.102  -49.22% to -18.42%           57%
     spend-per-visit       1106.00    1093.51     -12.49 ± 519.66  -40.37% to +64.87%           33%
-    purchases-per-visit   0.43987    0.43851  -0.00136 ± 0.21342  -40.61% to +65.98%           -4%
-    spend-per-purchase    2514.38    2493.70     -20.68 ± 479.44  -18.12% to +21.02%           68%
+    purchases-per-visit   0.43987    0.43851  -0.00136 ± 0.21343  -40.61% to +65.98%           -4%
+    spend-per-purchase    2514.38    2493.70     -20.68 ± 479.60  -18.12% to +21.02%           68%
 
     Goal       spend-per-user lift is above 0%      unclear  needs about +6.0% on day 14
     Protected  visits-per-user falls by at most 5%  failed
@@ -509,7 +509,7 @@ test "the line names the groups as the options do, and gives the treatment's lif
     with scenarios {
   options =
     "--brief --goal purchases-per-visit --min-users 30 --control old-page --treatment new-page"
-  line = "stop: old-page beats new-page on purchases-per-visit (-59.68% to -32.73%). "
+  line = "stop: old-page beats new-page on purchases-per-visit (-59.68% to -32.69%). "
     + "The goal's lift is shown to be no more than 0%.\n"
   with_tool(() => {
     expect run_command(options, input: new_page_loses) == CommandResult { stdout: line }

@@ -755,3 +755,10 @@ test "twelve buyers who all chose the cheaper product don't lose on order size" 
     """
   expect_readout(export_of(two_prices), "--goal spend-per-purchase --min-users 100", readout)
 }
+
+test "a header with no rows doesn't end the experiment" with scenarios {
+  with_tool(() => {
+    expect run_command("--day 14/14 --brief", input: "{header}\n")
+      == refusal(1, "the input has a header, but no rows")
+  })
+}

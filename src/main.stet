@@ -11,6 +11,7 @@ import ./pieces { BadLine }
 import ./plan { Day, DayNumber, Plan }
 import ./report
 import ./rows { GroupNames }
+import ./sums { Experiment }
 
 // Judges an experiment from a CSV file with a row for each user, and these columns: group,
 // visits_before, purchases_before, spend_cents_before, visits, purchases and spend_cents.
@@ -89,11 +90,26 @@ spec fn is_the_readout(text: [u8], options: Options) -> Bool {
   }
 }
 
+spec fn has_user(experiment: Experiment) -> Bool {
+  experiment.control.users + experiment.treatment.users > 0
+}
+
 fn main() -> u8 {
   // All that's printed, apart from help, is one readout, after all the input has been added up.
   claim before io.write_stdout(text) {
     any cli.read<Options> returned options { is_the_readout(text, options) }
   }
+
+  // Input that could be read gets a readout just when it has a user, and otherwise exits with 1.
+  claim before io.write_stdout(_) {
+    any input.add_up returned experiment { has_user(experiment) }
+  }
+
+  claim after input.add_up returned experiment {
+    if has_user(experiment) { io.write_stdout called }
+  }
+
+  claim every input.add_up returned experiment { has_user(experiment) or result == 1 }
 
   claim io.write_stdout.calls.size <= 1, input.add_up.calls.size <= 1
   claim never uses Stdout except [io.write_stdout, cli.read, cli.report]

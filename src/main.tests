@@ -762,3 +762,21 @@ test "a header with no rows doesn't end the experiment" with scenarios {
       == refusal(1, "the input has a header, but no rows")
   })
 }
+
+test "any export with no users is refused, whatever the options, but one user is enough"
+    with scenarios {
+  titles = header.trim_end()
+  empty =
+    each(Text(titles), Text(header), "\u{feff}{titles}\r\n\r\n", "\n{header}\n\n", "", "\r\n\n")
+  options = each("", "--brief", "--day 1/14", "--day 14/14 --min-users 0", "--split 9:1")
+  with_tool(() => {
+    write_file("users.csv", empty)
+    for result in [run_command("users.csv {options}"), run_command(options, input: empty)] {
+      expect result.exit_code == 1 and result.stdout == "" and result.stderr.contains("no rows")
+    }
+
+    for group in ["control", "treatment"] {
+      expect run_command(options, input: "{header}{group},0,0,0,0,0,0").exit_code == 0
+    }
+  })
+}

@@ -22,6 +22,8 @@
 8. On the last day of my plan I'm never told to wait, unless the assignment check fails.
 9. The recommendation, the lift and the reason that `--brief` gives me are those of the full readout,
    for the same rows and options.
+10. An export with no users never gets me a readout, whatever the options. It exits with 1, and says
+    "no rows".
 
 ## Other rules that a user would notice
 - A protected measure that's still unclear blocks a launch.

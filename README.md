@@ -57,8 +57,9 @@ The file, or standard input, has a header that names these columns in any order.
 - **An export that's cut short,** between rows or inside its last number.
 - **Outliers.** None is capped or flagged, and one bot can leave a measure without a lift.
 
-The exit code is 0 for any readout, 1 for a line that can't be read, 2 for a wrong option or a file
-that can't be read or that changes during the run, and 3 if output was lost.
+The exit code is 0 for any readout, 1 for a line that can't be read or an export with no rows, 2 for
+a wrong option or a file that can't be read or that changes during the run, and 3 if output was lost.
+Empty lines aren't rows.
 
 ## Your criteria
 | Option | Meaning | Default |
@@ -207,6 +208,8 @@ or with none:
 **Proved about what's printed:**
 - Apart from help, standard output gets at most one readout, of the sums that were added up, by the
   criteria in the options. It's the one line with `--brief`, and the full readout without it.
+- Once the input has been added up, a readout is written just when there's a user in it. With none,
+  the exit code is 1.
 - The full readout ends with the decision, which is taken from the sizes and the lifts in its
   tables. The tables' cells hold the exact counts and totals, the ends of each lift, and each
   criterion's status. After a failed assignment check it says "FAILED" and "wait", and judges no
@@ -230,7 +233,7 @@ right one.
 - The odds of one in 40 hold for random walks of 2 to 365 days, and over 14 days in simulated shops
   whose two groups behave alike, with new or returning users and with even or uneven splits.
 - The one line gives the right day, and stays one line whatever the groups are called.
-- Reading the options, the exit codes of errors, the wording, and that a failed read gives no readout.
+- Reading the options, the exit codes of other errors, the wording, and that a failed read gives no readout.
 - The vector code reads the usual rows by itself, which only affects the speed.
 - The built program, with its real vector instructions, has Python's counts and totals on ten million
   users.

@@ -128,6 +128,11 @@ fn main() -> u8 {
     }
   }
 
+  // A query that failed can leave just a header, which would be a stop on the last day.
+  if experiment.control.users == 0 and experiment.treatment.users == 0 {
+    return report_error(1, "the input has a header, but no rows")
+  }
+
   text = if options.brief {
     report.brief(experiment, names, options.criteria(), options.confidence)
   } else {

@@ -54,7 +54,7 @@ test "it reads a file or standard input" with scenarios {
 test "input that can't be read gives no readout" with scenarios {
   with_tool(() => {
     expect run_command("x") == refusal(2, `"x": no such file or folder`)
-    expect run_command("") == refusal(1, "line 1: the input is empty, with no header")
+    expect run_command("") == refusal(1, "line 1: the input is empty, with no header and no rows")
     expect run_command("", input: "a,b\n")
       == refusal(1, "line 1: the header has no column named group")
     expect run_command("", input: "{three_users}\ncontrol,1,0,0,2,1,5.00\n")

@@ -38,7 +38,7 @@ pub type Problem =
 
 pub fn Problem.message(self) -> Text {
   match self {
-    :no_header => "the input is empty, with no header"
+    :no_header => "the input is empty, with no header and no rows"
     :carriage_return => "lines have to end with LF or CR LF, and not with CR alone"
     :missing_column(name) => "the header has no column named {name}"
     :repeated_column(name) => "the header has more than one column named {name}"

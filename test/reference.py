@@ -1,11 +1,13 @@
 #!/usr/bin/env python3
-"""Compares the built program with a plain Python version, on a small input and a large one."""
+"""Compares the built program with a plain Python version, on small inputs and large ones."""
 import csv
+import math
 import os
 import random
 import re
 import subprocess
 import sys
+from fractions import Fraction
 from statistics import NormalDist
 
 EARLIER = ["spend_cents_before", "visits_before", "purchases_before"]
@@ -109,6 +111,61 @@ def check_estimates(readout, users):
         assert abs((high + low) / 2 - lift) < 0.1 * width, (measure, cells, lift)
 
 
+def t_value(freedom):
+    """Student's t at 95%. If t is √freedom times tan(angle), the angle's density is a cosine's power."""
+    scale = 2 * math.exp(math.lgamma((freedom + 1) / 2) - math.lgamma(freedom / 2)) / math.pi**0.5
+    angle = 0
+    for _ in range(10):  # Newton's method, with Simpson's rule for the area.
+        weights = enumerate([1] + [4, 2] * 199 + [4, 1])
+        area = sum(w * math.cos(angle * i / 400) ** (freedom - 1) for i, w in weights) * angle / 1200
+        angle += (0.95 / scale - area) / math.cos(angle) ** (freedom - 1)
+    return freedom**0.5 * math.tan(angle)
+
+
+def roots(a, b, c):
+    return [(-b + sign * (b * b - 4 * a * c) ** 0.5) / (2 * a) for sign in (-1, 1)]
+
+
+def check_few_buyers(readout, users):
+    """Works out each interval by the README's rules, for users with no earlier behavior."""
+    groups = [[u for u in users if u["group"] == g] for g in GROUPS]
+
+    def total(group, column):
+        return sum(u[column] for u in group)
+
+    def effective(group, column):
+        return total(group, column) ** 2 / sum(u[column] ** 2 for u in group)
+
+    prices = [Fraction(total(g, "spend_cents"), total(g, "purchases")) for g in groups]
+    for measure, (y, d) in MEASURES.items():
+        both = control, treatment = [total(g, y) / total(g, d) for g in groups]
+        sizes = [effective(g, d) for g in groups]
+        own = [
+            sum((u[y] - level * u[d]) ** 2 for u in g) / total(g, d) ** 2 * n / (n - 1)
+            for g, level, n in zip(groups, both, sizes)
+        ]
+        pooled = max(
+            (a * a * own[0] + b * b * own[1]) / (a + b) * (1 / a + 1 / b)
+            for a, b in [map(len, groups), sizes]
+        )
+        t2, cells = t_value(min(sizes) - 1) ** 2, readout[measure]
+        width = cells[2].split(" ± ")[1]
+        last_digit = 0.1 ** len(width.split(".")[1])
+        assert abs(float(width) - (t2 * max(sum(own), pooled)) ** 0.5) < last_digit, (measure, cells)
+
+        if control <= (t2 * own[0]) ** 0.5:
+            assert cells[3] == "unknown", (measure, cells)
+            continue
+        ratios = roots(control**2 - t2 * own[0], -2 * control * treatment, treatment**2 - t2 * own[1])
+        ratios += roots(control**2, -2 * control * treatment - t2 * pooled, treatment**2)
+        for side, (end, printed) in enumerate(zip([min(ratios), max(ratios)], cells[3].split(" to "))):
+            is_few = effective(groups[side], "purchases") < 500
+            is_larger = prices[side] > Fraction(5, 4) * prices[1 - side]
+            if measure in ("spend-per-user", "spend-per-visit") and is_few and is_larger:
+                end = 2 * end - treatment / control
+            assert abs(float(printed.rstrip("%")) - 100 * (end - 1)) < 0.011, (measure, cells, end)
+
+
 def check_plan(text, day, days, confidence):
     """With thousands of users, t is within a thousandth or two of the normal value."""
     def z(above):
@@ -150,6 +207,21 @@ check_estimates(readout, parse(text))
 for day, days in [(1, 2), (4, 14), (7, 14), (1, 365), (364, 365)]:
     for confidence in [50, 95, 99.99]:
         check_plan(text, day, days, confidence)
+
+# Groups that differ in their sizes, in how often they visit and buy, and in the size of their orders.
+rng = random.Random(2)
+for _ in range(100):
+    lines = [",".join(["group"] + COLUMNS)]
+    for group in GROUPS:
+        most_visits, chance = rng.choice([1, 6]), rng.choice([0.1, 0.5])
+        price = rng.choice([1000, 1250, 4000])
+        for _ in range(rng.choice([200, 1000, 2000])):
+            visits = rng.randint(0, most_visits)
+            purchases = sum(rng.random() < chance for _ in range(visits))
+            cents = round(purchases * price * rng.lognormvariate(0, 1))
+            lines.append(f"{group},0,0,0,{cents},{visits},{purchases}")
+    text = "\n".join(lines).encode()
+    check_few_buyers(run([text]), parse(text))
 
 # Ten million users, among whom are a refund and amounts that are too large for the vector lanes.
 text = generate(9998) + b"x,control,1,1,-5,1,1,-999\ny,treatment,1,1,100000000,1,1,9223372036854775807\n"

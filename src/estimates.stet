@@ -181,11 +181,12 @@ fn compare(regression: Regression, measure: Measure) -> Comparison? {
     degrees_of_freedom: min(control.degrees_of_freedom, treatment.degrees_of_freedom),
   }
 
+  effective_users = control.effective_users + treatment.effective_users
   control_share = regression.share(regression.control)
   comparison.add_error_from(
     regression.control,
     control_share,
-    control.effective_users / treatment.effective_users,
+    control.effective_users / effective_users,
     control.variance_factor * regression.slope_penalty(),
     on_control: control.influence.plus(control_share - 1.0, control_fit),
     on_treatment: Mix.zero().plus(control_share, treatment_fit),
@@ -195,7 +196,7 @@ fn compare(regression: Regression, measure: Measure) -> Comparison? {
   comparison.add_error_from(
     regression.treatment,
     treatment_share,
-    treatment.effective_users / control.effective_users,
+    treatment.effective_users / effective_users,
     treatment.variance_factor * regression.slope_penalty(),
     on_control: Mix.zero().plus(treatment_share, control_fit),
     on_treatment: treatment.influence.plus(treatment_share - 1.0, treatment_fit),
@@ -204,12 +205,12 @@ fn compare(regression: Regression, measure: Measure) -> Comparison? {
   comparison
 }
 
-// - `effective_odds`: the group's effective users for each of the other group's.
+// `share` is the group's part of all the users, and `effective_share` of the effective ones.
 fn Comparison.add_error_from(
   edit self,
   group: Moments,
   share: F64,
-  effective_odds: F64,
+  effective_share: F64,
   factor: F64,
   on_control: Mix,
   on_treatment: Mix,
@@ -225,7 +226,7 @@ fn Comparison.add_error_from(
   on_change = on_treatment.plus(-1.0, on_control)
   change_scatter = group.scatter(on_change, on_change) + group.rounding(on_change)
   @pooled_by_users += factor * change_scatter * share / (1.0 - share)
-  @pooled_by_effective_users += factor * change_scatter * effective_odds
+  @pooled_by_effective_users += factor * change_scatter * effective_share / (1.0 - effective_share)
   @rounding += factor * (control_rounding + treatment_rounding)
 }
 

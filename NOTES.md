@@ -1,9 +1,10 @@
 # Notes
 
 ## Open questions about the spec
-- **Should `--brief` name a winner after a failed assignment check?** The ticket goes by the goal's
-  lift alone, and makes no exception. That clashes with SPEC.md and rule 2, which are kept: the line
-  says "no clear winner" whatever the lift is. It still gives the lift, as the table does.
+- **Should a checkout that sells nothing be exempt from the rule for a variance cut of over 90%?**
+  The ticket says that it's "stopped as before", but its 0 buyers are under 100, and that rule has no
+  exception. The rule is followed. The two clash only where earlier spending is very unequal: among
+  such accounts, about one such checkout in 20 now has too little data, and so gets a wait.
 
 ## Rules that must always hold
 1. My user counts and totals in cents are exactly what adding up the rows one by one gives.
@@ -15,10 +16,12 @@
    with a plan `--min-days`.
 5. A row that can't be read stops the readout and is named. It's never skipped or guessed at.
 6. A 95% interval holds the true change about 95% of the time, or more often where the data are
-   thin. Too little data gives a wide interval or none, and never a confident one.
+   thin. Too little data gives a wide interval or none, and never a confident one. The exceptions are
+   under "Where the intervals fall short" in README.md: alike buyers, the ± for skewed orders that
+   change in size, very unequal accounts, and a handful of far larger orders.
 7. If I look on every day of my plan at 95%, a change with no true effect is launched at most about
    one time in 40, and a harmless one is stopped for harm to a given measure no more often. That's
-   for traffic that comes in evenly, or faster at first.
+   for traffic that comes in evenly, or faster at first, and has rule 6's exceptions for a lift.
 8. On the last day of my plan I'm never told to wait, unless the assignment check fails.
 9. The recommendation, the lift and the reason that `--brief` gives me are those of the full readout,
    for the same rows and options.
@@ -63,7 +66,7 @@
 - A lift is "unknown" unless the control group's level is clearly above 0. A criterion on a measure
   with an unknown lift or too little data is unclear, so it blocks a launch.
 - After a failed assignment check the estimates are still printed, with a warning, but the criteria
-  aren't judged.
+  aren't judged. `--brief` names no winner, and keeps the lift.
 - An option other than `--protect` can't be given twice.
 - Each run stands alone. `--day` is taken on trust, and isn't checked against the file or against
   earlier runs.

@@ -117,6 +117,8 @@ The goal is met, but a protected measure may be worse than its margin allows.
 Over the whole plan at 95%, a change with no true effect is launched at most about one time in 40,
 and a harmless one is stopped for harm to a given measure no more often. "Needs about" is the lift
 that the last day would have to show to meet an unclear criterion. The limits are:
+- **The lift has to be sound.** It may not be with alike buyers, very unequal accounts or a handful of
+  far larger orders. See [Where the intervals fall short](#where-the-intervals-fall-short).
 - **N is fixed before the first look.** Extending a plan that looks promising raises those odds.
 - **"Needs about" is rough,** and can be far too low for visits in the first days. It decides nothing.
 - **Traffic shouldn't climb steeply during the plan,** as in a staged rollout. One in 40 is for
@@ -145,17 +147,43 @@ wait (day 7 of 14): treatment beats control on spend-per-user (+0.11% to +11.28%
 Each total is adjusted by a regression on earlier spending, visits and purchases (CUPED). Errors come
 from the delta method and Student's t, and a lift's interval is Fieller's. A small group can lack
 the rare buyers or large orders by chance, so each interval is widened, if need be, to cover the one
-that the spread of both groups together gives.
+that the spread of both groups together gives, with each group weighed by its users.
 
-The intervals are for a large sample. For a single look, set `--min-users` to the size that you
-planned. On an uneven split with few buyers in the smaller group they're wider than they need be:
-with some 50 buyers there and very skewed spending, a 95% interval for spending missed about 1% of
-the time or less.
+Three more rules guard against a few buyers giving too sure an answer. A group's *buyers* are the
+effective number of users in its purchases: their total squared, over the sum of their squares, or 0
+with no purchases.
+- **Repeat buyers.** While either group has under 100 buyers, a measure whose unrounded variance cut
+  is over 90% has too little data. Visits per user is exempt.
+- **Fewer but larger orders.** Suppose that both groups have purchases, and one has under 500 buyers
+  and over 1.25 times the other's spend per purchase, by the plain totals. Then for spend per user
+  and spend per visit, the lift's end that favors that group lies twice as far from the estimated
+  lift. That's the high end for the treatment, and the low end for the control. The other end, the ±,
+  the variance cut and the number after "needs about" don't move.
+- **Unequal numbers of buyers.** For the three ratios, an interval also covers the spread of both
+  groups with each weighed by the effective number of users in the ratio's denominator. The wider
+  counts, for the change, the lift and the variance cut alike.
 
 A plan follows O'Brien and Fleming's boundary. Let a be 1 minus the confidence, and z the standard
 normal value with a/4 above it. Day D's intervals miss as often as a standard normal lies beyond
 ±z√(N/D), but with a chance of at least a/500. At 95% over 14 days, that's a level of 99.99% through
 day 4, about 99.85% on day 7, and 97.5% on day 14. The heading gives the confidence that you asked for.
+
+## Where the intervals fall short
+The intervals are for a large sample. For a single look, set `--min-users` to the size that you
+planned. A 95% interval then holds the true change about 95% of the time. On an uneven split with few
+buyers it's wider than it need be, so long as both groups' orders are alike. These are the known
+exceptions to 95%, and those that touch the lift are exceptions to one in 40 too:
+- **Alike buyers can still give an interval of no width.** With 30 buyers in each group who all paid
+  one price, spend per purchase is "+0.00% to +0.00%". So is spend per user, with 100 subscribers in
+  each who all renewed. A rare exception may just not have turned up yet.
+- **With skewed orders that change in size, the ± can miss one time in 8, so go by the lift.** It
+  missed that often with some 50 buyers in the smaller group, whose very skewed orders had doubled.
+  The lift, which the decision goes by, missed about 3% of the time.
+- **With very unequal accounts, a loss can look smaller than it is.** The rows can't show the large
+  accounts that a group lacks. With 9,000 and 1,000 accounts, each paying what it did before or 5%
+  less, the lift missed the true -5% in 109 of 1,000 runs.
+- **A handful of far larger orders can still look like harm.** With some ten buyers in 14 days, whose
+  orders were eight times the control's for the same spend per user, one plan in 16 was stopped.
 
 ## Speed
 Rows are parsed 64 at a time, with a row in each byte of a vector, and summed in vector lanes, on all
@@ -225,13 +253,16 @@ right one.
 
 **Only tested:**
 - The estimates agree with a separate Python version. Too little data gives no interval, and rounding
-  doesn't narrow one.
+  doesn't narrow one. The rules for few buyers start just where "The method" says.
 - In simulated experiments the intervals hold the true change and the true lift at least about as
-  often as they should. On very uneven splits with few buyers, only the lift is tested. No simulation
-  changes the size of orders, and REVIEWS.md has such cases in which the intervals miss too often.
+  often as they should. On very uneven splits with few buyers, only the lift is tested. That also
+  goes for shops with a few subscribers, and those in which one group has far fewer buyers or
+  visitors. The cases under "Where the intervals fall short" aren't among the tests.
 - Each day's level, and the number after "needs about", agree with Python's.
 - The odds of one in 40 hold for random walks of 2 to 365 days, and over 14 days in simulated shops
-  whose two groups behave alike, with new or returning users and with even or uneven splits.
+  whose two groups behave alike, with new or returning users and with even or uneven splits. For
+  spend per user, they also hold where one group's orders are two or four times as large, and as much
+  rarer.
 - The one line gives the right day, and stays one line whatever the groups are called.
 - Reading the options, the exit codes of other errors, the wording, and that a failed read gives no readout.
 - The vector code reads the usual rows by itself, which only affects the speed.

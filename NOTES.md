@@ -3,8 +3,8 @@
 ## Open questions about the spec
 - **Should a checkout that sells nothing be exempt from the rule for a variance cut of over 90%?**
   The ticket says that it's "stopped as before", but its 0 buyers are under 100, and that rule has no
-  exception. The rule is followed. The two clash only where earlier spending is very unequal: among
-  such accounts, about one such checkout in 20 now has too little data, and so gets a wait.
+  exception. The rule is followed. It matters where earlier spending is very unequal: in simulated
+  shops of such accounts, about one dead checkout in 20 has too little data, and gets a wait.
 
 ## Rules that must always hold
 1. My user counts and totals in cents are exactly what adding up the rows one by one gives.
@@ -54,15 +54,6 @@
   buyer gives no spend per purchase.
 - A measure that's 0 for everyone has too little data too. One in which no user differs from the rest
   of their group after the adjustment, as with a fixed price, needs 30 (effective) users in each.
-- A group's "buyers" are the effective number of users in its purchases, or 0 with no purchases.
-  While either group has under 100, a measure whose unrounded variance cut is over 90% has too little
-  data as well. Visits per user is exempt.
-- An interval covers the spread of both groups together, with each group weighed by its users. For
-  the three ratios it also covers that spread with each weighed by the effective number of users in
-  the denominator. The wider counts, for the change, the lift and the variance cut alike.
-- If both groups have purchases, and one has under 500 buyers and over 1.25 times the other's spend
-  per purchase by the plain totals, then for spend per user and spend per visit the lift's end that
-  favors it lies twice as far from the estimated lift, before rounding. Nothing else moves.
 - A lift is "unknown" unless the control group's level is clearly above 0. A criterion on a measure
   with an unknown lift or too little data is unclear, so it blocks a launch.
 - After a failed assignment check the estimates are still printed, with a warning, but the criteria

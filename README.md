@@ -264,7 +264,8 @@ right one.
   spend per user, they also hold where one group's orders are two or four times as large, and as much
   rarer.
 - The one line gives the right day, and stays one line whatever the groups are called.
-- Reading the options, the exit codes of other errors, the wording, and that a failed read gives no readout.
+- Reading the options, the exit codes of other errors, the wording, and that a failed read gives no
+  readout.
 - The vector code reads the usual rows by itself, which only affects the speed.
 - The built program, with its real vector instructions, has Python's counts and totals on ten million
   users.

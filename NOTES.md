@@ -1,15 +1,9 @@
 # Notes
 
-## Open questions about the spec
-- **Should a checkout that sells nothing be exempt from the rule for a variance cut of over 90%?**
-  The ticket says that it's "stopped as before", but its 0 buyers are under 100, and that rule has no
-  exception. The rule is followed. It matters where earlier spending is very unequal: in simulated
-  shops of such accounts, about one dead checkout in 20 has too little data, and gets a wait.
-
 ## Rules that must always hold
 1. My user counts and totals in cents are exactly what adding up the rows one by one gives.
-2. I'm never told of a winner, on either side or on any day, when the group sizes fail the
-   assignment check. That goes for `--brief` too.
+2. I'm never told of a winner, on either side, on any day or in either form of the readout, when the
+   group sizes fail the assignment check.
 3. I'm never told to launch, on any day, while a protected measure is shown to be worse than its
    margin.
 4. I'm told to launch when all my criteria are met, and only then. They include `--min-users`, and
@@ -29,41 +23,34 @@
     "no rows".
 
 ## Other rules that a user would notice
-- A protected measure that's still unclear blocks a launch.
-- A failed assignment check says "wait", since "stop" would read as a win for the control group.
-- The adjustment uses earlier visits and purchases, as well as earlier spending.
-- No user id is read, so each row counts as one user, even if it's repeated.
-- A last row with no line ending is read as it stands.
-- No outlier is capped.
-- On an uneven split with few buyers, wide intervals are chosen over wrong stops and launches.
-- There are exactly two groups, whose names match case and all. Any other group is a bad line.
-- A row is one line, ending with LF or CR LF unless it's the last. A cell may be in quotes and hold
-  commas, but not a line break. Empty lines are skipped, and cells aren't trimmed.
-- A line with an odd number of quotes is bad, even for `10" tablet` in an ignored column. A doubled
-  quote in a group's name stays doubled.
-- A file that changes during the run, even by growing, is refused with exit code 2. That's seen by
-  its size and its time.
-- A number is whole and fits in 64 bits. An empty cell is refused, and isn't taken for 0.
-- More is better for every measure.
-- Percentages have at most two decimal places. A lift's interval is rounded outward to two, and the
-  decision goes by the rounded ends that are printed. An end within 0.0001 of a hundredth is on it.
-- Amounts of some thirteen digits or more can widen an interval, to allow for rounding.
-- An earlier column that's constant, or follows from the others, is left out of the adjustment.
-- A measure shows "too little data" unless each group has two more users than there are earlier
-  columns in use. For a ratio that's the effective number of users in its denominator, so a single
-  buyer gives no spend per purchase.
-- A measure that's 0 for everyone has too little data too. One in which no user differs from the rest
-  of their group after the adjustment, as with a fixed price, needs 30 (effective) users in each.
-- A lift is "unknown" unless the control group's level is clearly above 0. A criterion on a measure
-  with an unknown lift or too little data is unclear, so it blocks a launch.
-- After a failed assignment check the estimates are still printed, with a warning, but the criteria
-  aren't judged. `--brief` names no winner, and keeps the lift.
-- An option other than `--protect` can't be given twice.
-- Each run stands alone. `--day` is taken on trust, and isn't checked against the file or against
-  earlier runs.
-- Before `--min-days`, as with too few users, each criterion still shows its status and what it needs.
-- On the last day, too few users is a stop, even if the goal shows as met.
-- `--brief` says that a group beats the other when both printed ends of the goal's lift are above 0,
-  or both below. An end of +0.00% is neither, and `--min-lift` plays no part. So the line can name a
-  winner and still say to wait, as before `--min-days`, or to stop.
-- In that line, a control character in a group's name shows as U+FFFD, as it does in the tables.
+These are the ones that neither SPEC.md nor README.md gives.
+
+- **Rows.** A row is one line, ending with LF or CR LF. A last row with no ending is read as it
+  stands. A cell isn't trimmed, and may be in quotes and hold commas, but not a line break. A line
+  with an odd number of quotes is bad, even for `10" tablet` in an ignored column.
+- **Groups.** There are exactly two, whose names match case and all, and any other is a bad line. A
+  doubled quote in a name stays doubled. A control character in one is printed as U+FFFD.
+- **Numbers.** A number is whole and fits in 64 bits. An empty cell is refused, and isn't taken for 0.
+- **A file that changes** during the run is noticed by its size and its time, so growing counts too.
+- **Options.** None but `--protect` can be given twice. Each run stands alone, so `--day` is taken on
+  trust, and isn't checked against the file or against earlier runs.
+- **Rounding.** Percentages have at most two decimal places. A lift's interval is rounded outward to
+  two, and the decision goes by the rounded ends that are printed. An end within 0.0001 of a
+  hundredth is on it. Amounts of some thirteen digits or more can widen an interval.
+- **The adjustment** leaves out an earlier column that's constant, or follows from the others.
+- **Too little data.** Besides README.md's rule for repeat buyers, a measure has too little data:
+  - unless each group has two more users than there are earlier columns in use;
+  - unless each group has 30 users, if no user differs from the rest of their group after the
+    adjustment, as with a fixed price;
+  - if it's 0 for everyone.
+
+  For a ratio, the users are the effective number in its denominator, so a single buyer gives no
+  spend per purchase.
+- **A lift is "unknown"** unless the control group's level is clearly above 0. A criterion on a
+  measure with an unknown lift or too little data is unclear, so it blocks a launch.
+- **Each criterion shows its status,** and what it needs, even with too few users or before
+  `--min-days`. So the goal can show as met above a wait, or above the last day's stop.
+- **After a failed assignment check** the estimates are still printed, with a warning, and `--brief`
+  still gives the lift.
+- **`--brief` picks its winner** by the printed ends of the goal's lift. An end of +0.00% is neither
+  above 0 nor below it, and `--min-lift` plays no part.

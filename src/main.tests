@@ -780,3 +780,182 @@ test "any export with no users is refused, whatever the options, but one user is
     }
   })
 }
+
+// Text can't be embedded with its byte-order mark, so the test puts that back.
+const spreadsheet: Str = embed "samples/spreadsheet.csv"
+
+test "a spreadsheet's export is read, with its quotes, CR LF and own order of columns"
+    with scenarios {
+  options = "- --goal purchases-per-user --min-lift -2.5 --min-users 40 --confidence 97.5"
+  readout = """
+    Totals              control  treatment
+    users                    45         42
+    visits_before           124        148
+    purchases_before         42         69
+    spend_cents_before  164,598    208,653
+    visits                  228        220
+    purchases                96         44
+    spend_cents         347,991    153,650
+
+    Assignment check: passed (planned split 50:50, p = 0.7477)
+
+    Adjusted for earlier behavior, with 97.5% intervals. Spending is in cents.
+    Measure              control  treatment              change                lift  variance cut
+    spend-per-user       7790.99    3596.35  -4194.64 ± 3756.99   -78.78% to -7.44%            2%
+    purchases-per-user    2.1683     1.0102    -1.1581 ± 0.8333  -76.40% to -18.77%           -2%
+    visits-per-user       5.2880     5.0010    -0.2870 ± 1.9657  -38.06% to +37.97%            9%
+    spend-per-visit      1473.33     719.13    -754.20 ± 683.62   -74.70% to -6.26%           -3%
+    purchases-per-visit  0.41003    0.20200  -0.20803 ± 0.10963  -68.46% to -28.05%          -20%
+    spend-per-purchase   3593.20    3560.05    -33.15 ± 1677.77  -40.76% to +59.51%          -18%
+
+    Goal  purchases-per-user lift is above -2.5%  failed
+
+    Recommendation: stop
+    The goal's lift is shown to be no more than -2.5%.
+
+    """
+  with_tool(() => {
+    expect run_command(options, input: "\u{feff}{spreadsheet}") == CommandResult { stdout: readout }
+  })
+}
+
+const no_control_buyers: Str = embed "samples/no_control_buyers.csv"
+
+test "a win over a control with no buyers has an unknown lift, so the plan ends in a stop"
+    with scenarios {
+  readout = """
+    Totals              control  treatment
+    users                    40         40
+    visits_before             0          0
+    purchases_before          0          0
+    spend_cents_before        0          0
+    visits                  115        131
+    purchases                 0         17
+    spend_cents               0     53,990
+
+    Assignment check: passed (planned split 50:50, p = 1.0000)
+    Plan: day 7 of 7. The intervals allow for a look on every day.
+
+    Adjusted for earlier behavior, with 95% intervals. Spending is in cents.
+    Measure              control  treatment              change                lift  variance cut
+    spend-per-user          0.00    1349.75   +1349.75 ± 609.31             unknown            0%
+    purchases-per-user   0.00000    0.42500  +0.42500 ± 0.18454             unknown            0%
+    visits-per-user       2.8750     3.2750    +0.4000 ± 0.8057  -12.55% to +48.98%            0%
+    spend-per-visit         0.00     412.14    +412.14 ± 212.91             unknown            0%
+    purchases-per-visit  0.00000    0.12977  +0.12977 ± 0.06443             unknown            0%
+    spend-per-purchase         -          -     too little data
+
+    Goal  spend-per-user lift is above 0%  unclear
+
+    Recommendation: stop
+    The plan has ended without a clear answer.
+    It isn't yet clear whether the goal is met.
+
+    """
+  expect_readout(no_control_buyers, "--min-users 40 --day 7/7", readout)
+}
+
+const one_price: Str = embed "samples/one_price.csv"
+
+test "30 buyers who all paid one price meet a margin of 0 on order size" with scenarios {
+  options = "--goal purchases-per-user --protect spend-per-purchase=0 --min-users 100"
+  readout = """
+    Totals              control  treatment
+    users                   120        120
+    visits_before             0          0
+    purchases_before          0          0
+    spend_cents_before        0          0
+    visits                  279        292
+    purchases                30         60
+    spend_cents          29,970     59,940
+
+    Assignment check: passed (planned split 50:50, p = 1.0000)
+
+    Adjusted for earlier behavior, with 95% intervals. Spending is in cents.
+    Measure              control  treatment              change                 lift  variance cut
+    spend-per-user        249.75     499.50    +249.75 ± 119.94  +42.36% to +201.51%            0%
+    purchases-per-user   0.25000    0.50000  +0.25000 ± 0.12006  +42.36% to +201.51%            0%
+    visits-per-user       2.3250     2.4333    +0.1083 ± 0.2907    -7.41% to +18.34%            0%
+    spend-per-visit       107.42     205.27      +97.85 ± 52.51  +34.42% to +187.75%            0%
+    purchases-per-visit  0.10753    0.20548  +0.09795 ± 0.05256  +34.42% to +187.75%            0%
+    spend-per-purchase    999.00     999.00        +0.00 ± 0.00     +0.00% to +0.00%             -
+
+    Goal       purchases-per-user lift is above 0%     met
+    Protected  spend-per-purchase falls by at most 0%  met
+
+    Recommendation: launch
+    Every criterion is met.
+
+    """
+  expect_readout(one_price, options, readout)
+}
+
+test "totals beyond 64 bits are printed exactly" with scenarios {
+  rows = header
+    + "control,1,1,-9223372036854775808,2,1,9223372036854775807\n"
+    + "treatment,3,0,0,100000000,0,-250\n"
+    + "control,0,0,-9223372036854775808,1,2,9223372036854775807\n"
+  readout = """
+    Totals                                  control    treatment
+    users                                         2            1
+    visits_before                                 1            3
+    purchases_before                              1            0
+    spend_cents_before  -18,446,744,073,709,551,616            0
+    visits                                        3  100,000,000
+    purchases                                     3            0
+    spend_cents          18,446,744,073,709,551,614         -250
+
+    Assignment check: passed (planned split 50:50, p = 0.5637)
+
+    Adjusted for earlier behavior, with 95% intervals. Spending is in cents.
+    Measure              control  treatment           change  lift  variance cut
+    spend-per-user             -          -  too little data
+    purchases-per-user         -          -  too little data
+    visits-per-user            -          -  too little data
+    spend-per-visit            -          -  too little data
+    purchases-per-visit        -          -  too little data
+    spend-per-purchase         -          -  too little data
+
+    Goal  spend-per-user lift is above 0%  unclear
+
+    Recommendation: wait
+    The goal is judged once each group has 1,000 users (--min-users).
+
+    """
+  expect_readout(rows, "", readout)
+}
+
+const lopsided_win: Str = embed "samples/lopsided_win.csv"
+
+test "after a failed assignment check the brief line keeps the lift, with no plan too"
+    with scenarios {
+  line = "wait: no clear winner on spend-per-user (+46.97% to +757.98%). "
+    + "There's no winner. The group sizes don't fit the planned split, so the estimates can't be "
+    + "trusted. More users won't mend that: find the fault in assignment or logging.\n"
+  expect_readout(lopsided_win, "--min-users 10 --brief", line)
+}
+
+const unequal_accounts: Str = embed "samples/unequal_accounts.csv"
+
+test "among very unequal accounts, a checkout that sells nothing can get a wait" with scenarios {
+  line = "wait: no clear winner on spend-per-user (lift unknown). "
+    + "It isn't yet clear whether the goal is met.\n"
+  expect_readout(unequal_accounts, "--protect spend-per-user=2 --min-users 40 --brief", line)
+}
+
+test "the first bad line is named, and empty lines count toward its number" with scenarios {
+  rows = "\n{header}control,1,0,0,2,1,500\n\r\ntreatment,3,1,250,1,0,0\n"
+    + "Control,2,0,0,1,0,0\ntreatment,1,0,0,-1,0,0\n"
+  with_tool(() => {
+    write_file("users.csv", rows)
+    expect run_command("users.csv")
+      == refusal(1, "line 6: the group has to be control or treatment")
+  })
+}
+
+test "a repeated --brief is refused before the input is read" with scenarios {
+  with_tool(() => {
+    expect run_command("--brief --min-users 1 --brief", input: header)
+      == refusal(2, "--brief was given twice (see --help)")
+  })
+}

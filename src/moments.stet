@@ -1,5 +1,6 @@
 // Means and variation as floats, and the regression on earlier behavior.
 import big { Integer }
+import ./measures { Measure }
 import ./rows { Column, column_count }
 import ./sums { Sums }
 
@@ -81,6 +82,12 @@ pub fn Moments.rounding(self, mix: Mix) -> F64 {
 // Kish's effective sample size, with the column as the users' weights.
 pub fn Moments.effective_size(self, column: Column) -> F64 { @effective_sizes[Int(column)] }
 
+// How many users a measure rests on. Spend per purchase rests on the buyers alone, and with one
+// buyer among a million users it would otherwise seem to be known exactly.
+pub fn Moments.effective_users(self, measure: Measure) -> F64 {
+  if measure.denominator is some(column) { @effective_size(column) } else { @users }
+}
+
 // The effective number of users who bought, which is 0 if nobody did.
 pub fn Moments.buyers(self) -> F64 { @effective_size(:purchases) }
 
@@ -115,6 +122,9 @@ pub fn Regression.on(columns: [Column], control: Moments, treatment: Moments) ->
 }
 
 pub fn Regression.slope_count(self) -> Int { @predictors.size }
+
+// What's left of a group's users once its mean and the slopes have been estimated.
+pub fn Regression.degrees_of_freedom(self, users: F64) -> F64 { users - 1.0 - F64(@slope_count()) }
 
 // The mix of the predictors that best predicts `outcome`.
 pub fn Regression.predicted(self, outcome: Mix) -> Mix {

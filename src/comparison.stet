@@ -13,22 +13,18 @@ pub type Level {
   variance_factor: F64,
 }
 
-fn Level.of(group: Moments, regression: Regression, measure: Measure) -> Level? {
+fn Level.of(group: Moments, regression: Regression, measure: Measure) -> Level {
   numerator = Mix.of(measure.numerator)
   var value = regression.adjusted_mean(group, numerator), influence = numerator
   if measure.denominator is some(column) {
     denominator = Mix.of(column)
     divisor = regression.adjusted_mean(group, denominator)
-    if group.mean(denominator) <= 0.0 or divisor <= 0.0 { return none }
-
     value /= divisor
     influence = Mix.zero().plus(1.0 / divisor, numerator).plus(-value / divisor, denominator)
   }
 
   effective_users = group.effective_users(measure)
   degrees_of_freedom = regression.degrees_of_freedom(effective_users)
-  if degrees_of_freedom < 1.0 { return none }
-
   variance_factor = effective_users / degrees_of_freedom / (group.users * group.users)
   Level { value, influence, effective_users, degrees_of_freedom, variance_factor }
 }
@@ -90,9 +86,10 @@ pub type Comparison {
 
 // The delta method. A level moves with the part of its own group's means that earlier behavior
 // doesn't predict, and with both groups' earlier behavior, to whose mean it's adjusted.
-pub fn Comparison.of(regression: Regression, measure: Measure) -> Comparison? {
-  control = try Level.of(regression.control, regression, measure)
-  treatment = try Level.of(regression.treatment, regression, measure)
+// The numbers mean nothing where `thin_data.has_too_few_users`, so ask that first.
+pub fn Comparison.of(regression: Regression, measure: Measure) -> Comparison {
+  control = Level.of(regression.control, regression, measure)
+  treatment = Level.of(regression.treatment, regression, measure)
   control_fit = regression.predicted(control.influence)
   treatment_fit = regression.predicted(treatment.influence)
 

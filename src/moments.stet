@@ -38,9 +38,7 @@ pub fn Moments.of(sums: Sums) -> Moments? {
   var effective_sizes = [0.0; column_count]
   for a in Column.all {
     means[Int(a)] = per_user(sums.total(a), sums)
-
-    // A column of zeros has no users in effect.
-    effective_sizes[Int(a)] = sums.total(a).pow(2).divide_to_float(sums.product(a, a)) else 0.0
+    effective_sizes[Int(a)] = effective_size(sums, a)
     for b in Column.all {
       // In floats, this subtraction could cancel every digit.
       scaled = sums.product(a, b).mul_int(sums.users).sub(sums.total(a).mul(sums.total(b)))
@@ -49,6 +47,12 @@ pub fn Moments.of(sums: Sums) -> Moments? {
   }
 
   Moments { users: F64(sums.users), means, scatters, effective_sizes }
+}
+
+// Kish's effective sample size, with the column as the users' weights. A column of zeros has no
+// users in effect.
+pub fn effective_size(sums: Sums, column: Column) -> F64 {
+  sums.total(column).pow(2).divide_to_float(sums.product(column, column)) else 0.0
 }
 
 fn per_user(amount: Integer, sums: Sums) -> F64 {
@@ -79,17 +83,11 @@ pub fn Moments.rounding(self, mix: Mix) -> F64 {
   error * spread * spread + (error * total).powi(2)
 }
 
-// Kish's effective sample size, with the column as the users' weights.
-pub fn Moments.effective_size(self, column: Column) -> F64 { @effective_sizes[Int(column)] }
-
 // How many users a measure rests on. Spend per purchase rests on the buyers alone, and with one
 // buyer among a million users it would otherwise seem to be known exactly.
 pub fn Moments.effective_users(self, measure: Measure) -> F64 {
-  if measure.denominator is some(column) { @effective_size(column) } else { @users }
+  if measure.denominator is some(column) { @effective_sizes[Int(column)] } else { @users }
 }
-
-// The effective number of users who bought, which is 0 if nobody did.
-pub fn Moments.buyers(self) -> F64 { @effective_size(:purchases) }
 
 fn dot(values: [F64; column_count], mix: Mix) -> F64 {
   var sum = 0.0

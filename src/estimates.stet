@@ -9,12 +9,8 @@ import ./student
 import ./sums { Experiment }
 import ./thin_data
 
-pub type Confidence = Percent where 50 <= it < 100
-
 // How often an interval may fail to hold the true value, on either side.
 pub type MissChance = F64 where 0.0 < it < 1.0
-
-pub fn miss_chance_of(confidence: Confidence) -> MissChance { 1.0 - F64(confidence) / 100.0 }
 
 // The levels are adjusted, and the change's interval is `treatment - control` ± `half_width`.
 // - `lift`: none unless the control group's level is clearly above 0.

@@ -510,7 +510,7 @@ test "over 14 daily looks, fewer but larger orders seldom seem to change spendin
       experiment.add_shoppers(edit rng, :control, bundle.others, 1.0)
       experiment.add_shoppers(edit rng, :treatment, bundle.users, bundle.size)
       swapped = Experiment { control: experiment.treatment, treatment: experiment.control }
-      miss_chance = Day { number, last: 14 }.miss_chance(95)
+      miss_chance = plan.miss_chance(95, Day { number, last: 14 })
       as_treatment.note(run, estimate(experiment, :spend_per_user, miss_chance), 0.0)
       as_control.note(run, estimate(swapped, :spend_per_user, miss_chance), 0.0)
     }

@@ -4,11 +4,10 @@ import io
 import system
 import ./assignment { Split }
 import ./decision { Criteria, Protection }
-import ./estimates { Confidence }
 import ./input
 import ./measures { Measure, Percent }
 import ./pieces { BadLine }
-import ./plan { Day, DayNumber, Plan }
+import ./plan { Confidence, Day, DayNumber, Plan }
 import ./report
 import ./rows { GroupNames }
 import ./sums { Experiment }

@@ -1,5 +1,5 @@
-// A plan to look at an experiment on each of its days.
-import ./estimates { Confidence, Findings, MissChance }
+// A plan to look at an experiment on each of its days, and how sure each look has to be.
+import ./estimates { Findings, MissChance }
 import ./measures { Measure, Percent }
 import ./student
 import ./sums { Experiment }
@@ -30,12 +30,17 @@ pub fn Day.is_last(self) -> Bool { @number == @last }
 // The part of the planned days that has passed.
 fn Day.progress(self) -> F64 { F64(@number) / F64(@last) }
 
-// O'Brien and Fleming's boundary. A random walk touches a line at most twice as often as it ends
-// beyond it, so the last day gets half of the overall miss chance, and the earlier days less.
-pub fn Day.miss_chance(self, confidence: Confidence) -> MissChance {
-  overall = estimates.miss_chance_of(confidence)
+pub type Confidence = Percent where 50 <= it < 100
+
+// The miss chance for a look on this day of a plan, or for the only look if there's no day.
+pub fn miss_chance(confidence: Confidence, day: Day?) -> MissChance {
+  overall = 1.0 - F64(confidence) / 100.0
+  today = day else return overall
+
+  // O'Brien and Fleming's boundary. A random walk touches a line at most twice as often as it ends
+  // beyond it, so the last day gets half of the overall miss chance, and the earlier days less.
   z = student.normal_critical_value(overall / 2.0)
-  max(student.normal_chance_beyond(z / @progress().sqrt()), overall / 500.0)
+  max(student.normal_chance_beyond(z / today.progress().sqrt()), overall / 500.0)
 }
 
 // The goal is judged from day `min_days`.
@@ -69,7 +74,7 @@ pub fn Outlook.of(experiment: Experiment, confidence: Confidence, planned: Plan?
   if day.is_last() { return none }
 
   last_day = Day { number: day.last, last: day.last }
-  Outlook { day, findings: Findings.of(experiment, last_day.miss_chance(confidence)) }
+  Outlook { day, findings: Findings.of(experiment, miss_chance(confidence, last_day)) }
 }
 
 pub type RoughPercent = Decimal(1)

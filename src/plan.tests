@@ -18,7 +18,7 @@ test "a day is two whole numbers" {
 
 test "at 95% over 14 days, the level falls from 99.99% to 97.5%" {
   (number, expected) = each((1, 0.0001), (4, 0.0001), (5, 0.000176), (7, 0.001525), (14, 0.025))
-  expect (Day { number, last: 14 }.miss_chance(95) - expected).abs() < 1e-6
+  expect (miss_chance(95, Day { number, last: 14 }) - expected).abs() < 1e-6
 }
 
 test "no day's interval is narrower than a later day's, or than a single look's" {
@@ -26,7 +26,7 @@ test "no day's interval is narrower than a later day's, or than a single look's"
   (last, overall) = (each(2, 14, 365), 1.0 - F64(confidence) / 100.0)
   var previous = overall / 500.0
   for number in 1..=last {
-    today = Day { number, last }.miss_chance(confidence)
+    today = miss_chance(confidence, Day { number, last })
     expect today >= previous
     previous = today
   }
@@ -44,7 +44,7 @@ test "a random walk leaves the 95% intervals on one side at most one time in 40"
   set_time_limit(120s)
   last = each(2, 7, 14, 90, 365)
   limits = List.filled_by(last, i => {
-    student.normal_critical_value(Day { number: i + 1, last }.miss_chance(95)) * F64(i + 1).sqrt()
+    student.normal_critical_value(miss_chance(95, Day { number: i + 1, last })) * F64(i + 1).sqrt()
   })
 
   var rng = random.new(1), crossings = 0
@@ -133,7 +133,7 @@ test "with a look on every day, a change that does nothing is seldom launched or
   for run in 0..400 {
     for i, experiment in shop.mornings(edit rng) {
       day = Day { number: i + 1, last: 14 }
-      findings = Findings.of(experiment, day.miss_chance(95))
+      findings = Findings.of(experiment, miss_chance(95, day))
       if shop.verdict(findings, day, []) == :criteria_met { launched.add(run) }
       for measure in Measure.all {
         verdict = shop.verdict(findings, day, [Protection { measure, margin: 0 }])

@@ -4,9 +4,9 @@ import printf
 import unicode
 import ./assignment { GroupSizes, Split }
 import ./decision { Criteria, Status, Verdict }
-import ./estimates { Confidence, Estimate, Findings, MissChance }
+import ./estimates { Estimate, Findings }
 import ./measures { Lift, Measure, Percent }
-import ./plan { Outlook, Plan }
+import ./plan { Confidence, Outlook, Plan }
 import ./rows { Column, Group, GroupNames }
 import ./sums { Experiment, Sum }
 
@@ -16,7 +16,7 @@ pub fn readout(
   criteria: Criteria,
   confidence: Confidence,
 ) -> Text {
-  spec found = Findings.of(experiment, miss_chance(confidence, criteria.plan))
+  spec found = Findings.of(experiment, plan.miss_chance(confidence, criteria.plan?.day))
   spec decided = decision.decide(found, criteria)
   spec sizes = GroupSizes {
     control: experiment.control.users,
@@ -52,7 +52,7 @@ pub fn readout(
     result.ends_with("\nRecommendation: stop\n" + reason(decided, criteria) + "\n")
   }
 
-  findings = Findings.of(experiment, miss_chance(confidence, criteria.plan))
+  findings = Findings.of(experiment, plan.miss_chance(confidence, criteria.plan?.day))
   verdict = decision.decide(findings, criteria)
   var text = "{totals(experiment, names)}\n"
   text.add("{assignment_check(findings.sizes, criteria.split)}{plan_line(criteria.plan)}\n")
@@ -76,7 +76,7 @@ pub fn brief(
   criteria: Criteria,
   confidence: Confidence,
 ) -> Text {
-  spec found = Findings.of(experiment, miss_chance(confidence, criteria.plan))
+  spec found = Findings.of(experiment, plan.miss_chance(confidence, criteria.plan?.day))
   spec decided = decision.decide(found, criteria)
   spec sizes = GroupSizes {
     control: experiment.control.users,
@@ -107,7 +107,7 @@ pub fn brief(
     not result.starts_with("launch")
   }
 
-  findings = Findings.of(experiment, miss_chance(confidence, criteria.plan))
+  findings = Findings.of(experiment, plan.miss_chance(confidence, criteria.plan?.day))
   verdict = decision.decide(findings, criteria)
   outcome = who_won(decision.winner(findings, criteria), names)
   lift = brief_lift(findings.lift(criteria.goal))
@@ -146,11 +146,6 @@ fn brief_reason(verdict: Verdict, criteria: Criteria) -> Text {
     == (ending_line(verdict, criteria.plan) + reason(verdict, criteria)).replace("\n", " ")
 
   (ending_line(verdict, criteria.plan) + reason(verdict, criteria)).replace("\n", " ")
-}
-
-fn miss_chance(confidence: Confidence, planned: Plan?) -> MissChance {
-  day = planned?.day else return estimates.miss_chance_of(confidence)
-  day.miss_chance(confidence)
 }
 
 const totals_in_order: List<Column> = [

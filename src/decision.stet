@@ -2,8 +2,9 @@
 import ./assignment { Split }
 import ./estimates { Findings }
 import ./measures { Lift, Measure, Percent }
-import ./plan { Plan }
+import ./plan { Confidence, Plan }
 import ./rows { Group }
+import ./sums { Experiment }
 
 pub type Margin = Percent where it >= 0
 
@@ -144,6 +145,14 @@ pub fn decide(findings: Findings, criteria: Criteria) -> Verdict {
       :criteria_met
     :met => :protection_unclear
   }
+}
+
+// What both forms of the readout are written from.
+pub data Judgment { findings: Findings, verdict: Verdict }
+
+pub fn judge(experiment: Experiment, criteria: Criteria, confidence: Confidence) -> Judgment {
+  findings = Findings.of(experiment, plan.miss_chance(confidence, criteria.plan?.day))
+  Judgment { findings, verdict: decide(findings, criteria) }
 }
 
 // The group that's shown to do better on the goal, by any amount. It decides nothing.

@@ -3,7 +3,7 @@ import big { Integer }
 import printf
 import unicode
 import ./assignment { GroupSizes, Split }
-import ./decision { Criteria, Status, Verdict }
+import ./decision { Criteria, Judgment, Status, Verdict }
 import ./estimates { Estimate, Findings }
 import ./measures { Lift, Measure, Percent }
 import ./plan { Confidence, Outlook, Plan }
@@ -23,21 +23,22 @@ pub fn readout(
     treatment: experiment.treatment.users,
   }
 
-  spec evidence = "{totals(experiment, names)}\n"
+  spec totals_table = unicode.format_table(total_cells(experiment, names), total_alignments)
+  spec evidence = "{totals_table}\n"
     + "{assignment_check(sizes, criteria.split)}{plan_line(criteria.plan)}\n"
     + "{changes(found, names, confidence)}\n"
   spec is_fair = assignment.passes_chi_squared(sizes, criteria.split)
+  spec ahead = Outlook.of(experiment, confidence, criteria.plan)
 
   // It ends with the decision, which is taken from the very sizes and intervals that it prints.
   claim if is_fair {
     result
       == evidence
-        + criteria_table(found, criteria, Outlook.of(experiment, confidence, criteria.plan))
+        + unicode.format_table(criteria_cells(found, criteria, ahead), [])
         + "\nRecommendation: "
         + decided.recommendation(criteria.plan).name
         + "\n"
-        + ending_line(decided, criteria.plan)
-        + reason(decided, criteria)
+        + explanation(decided, criteria)
         + "\n"
   }
 
@@ -52,8 +53,7 @@ pub fn readout(
     result.ends_with("\nRecommendation: stop\n" + reason(decided, criteria) + "\n")
   }
 
-  findings = Findings.of(experiment, plan.miss_chance(confidence, criteria.plan?.day))
-  verdict = decision.decide(findings, criteria)
+  Judgment { findings, verdict } = decision.judge(experiment, criteria, confidence)
   var text = "{totals(experiment, names)}\n"
   text.add("{assignment_check(findings.sizes, criteria.split)}{plan_line(criteria.plan)}\n")
   text.add("{changes(findings, names, confidence)}\n")
@@ -65,7 +65,7 @@ pub fn readout(
   }
 
   text.add("Recommendation: {verdict.recommendation(criteria.plan).name}\n")
-  text.add("{ending_line(verdict, criteria.plan)}{reason(verdict, criteria)}\n")
+  text.add("{explanation(verdict, criteria)}\n")
   text
 }
 
@@ -94,7 +94,7 @@ pub fn brief(
       + " ("
       + brief_lift(found.lift(criteria.goal))
       + "). "
-      + brief_reason(decided, criteria)
+      + explanation(decided, criteria).replace("\n", " ")
       + "\n"
 
   // If the sizes fail the assignment check, it says to wait, and names no winner.
@@ -107,12 +107,12 @@ pub fn brief(
     not result.starts_with("launch")
   }
 
-  findings = Findings.of(experiment, plan.miss_chance(confidence, criteria.plan?.day))
-  verdict = decision.decide(findings, criteria)
+  Judgment { findings, verdict } = decision.judge(experiment, criteria, confidence)
   outcome = who_won(decision.winner(findings, criteria), names)
   lift = brief_lift(findings.lift(criteria.goal))
+  why = explanation(verdict, criteria).replace("\n", " ")
   "{verdict.recommendation(criteria.plan).name}{day_note(criteria.plan)}: "
-    + "{outcome} on {criteria.goal.label} ({lift}). {brief_reason(verdict, criteria)}\n"
+    + "{outcome} on {criteria.goal.label} ({lift}). {why}\n"
 }
 
 fn day_note(planned: Plan?) -> Text {
@@ -141,13 +141,6 @@ fn brief_lift(lift: Lift?) -> Text {
   if lift is none { "lift unknown" } else { lift_text(lift) }
 }
 
-fn brief_reason(verdict: Verdict, criteria: Criteria) -> Text {
-  claim result
-    == (ending_line(verdict, criteria.plan) + reason(verdict, criteria)).replace("\n", " ")
-
-  (ending_line(verdict, criteria.plan) + reason(verdict, criteria)).replace("\n", " ")
-}
-
 const totals_in_order: List<Column> = [
   :visits_before,
   :purchases_before,
@@ -157,10 +150,10 @@ const totals_in_order: List<Column> = [
   :spend_cents,
 ]
 
-fn totals(experiment: Experiment, names: GroupNames) -> Text {
-  claim result == unicode.format_table(total_cells(experiment, names), [:left, :right, :right])
+const total_alignments: List<unicode.Align> = [:left, :right, :right]
 
-  unicode.format_table(total_cells(experiment, names), [:left, :right, :right])
+fn totals(experiment: Experiment, names: GroupNames) -> Text {
+  unicode.format_table(total_cells(experiment, names), total_alignments)
 }
 
 spec fn shows_sum(cells: [Text], label: [u8], sum: Sum, experiment: Experiment) -> Bool {
@@ -292,8 +285,6 @@ fn whole_percent(part: F64) -> Text {
 fn plain(percent: Percent) -> Text { "{percent.text().without_trailing_zeros()}%" }
 
 fn criteria_table(findings: Findings, criteria: Criteria, outlook: Outlook?) -> Text {
-  claim result == unicode.format_table(criteria_cells(findings, criteria, outlook), [])
-
   unicode.format_table(criteria_cells(findings, criteria, outlook), [])
 }
 
@@ -349,8 +340,18 @@ fn status_cells(
   [status.name]
 }
 
-fn ending_line(verdict: Verdict, planned: Plan?) -> Text {
-  if verdict.is_out_of_time(planned) { "The plan has ended without a clear answer.\n" } else { "" }
+const plan_has_ended = "The plan has ended without a clear answer.\n"
+
+// The one or more lines that follow the recommendation.
+fn explanation(verdict: Verdict, criteria: Criteria) -> Text {
+  spec was_a_wait = verdict.usual == :wait and verdict.recommendation(criteria.plan) == :stop
+
+  // It agrees with the recommendation, and says that the plan has ended just when that's why a wait
+  // became a stop.
+  claim result == (if was_a_wait { plan_has_ended } else { "" }) + reason(verdict, criteria)
+
+  why = reason(verdict, criteria)
+  if verdict.is_out_of_time(criteria.plan) { plan_has_ended + why } else { why }
 }
 
 fn reason(verdict: Verdict, criteria: Criteria) -> Text {

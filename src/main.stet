@@ -3,6 +3,7 @@ import cli
 import io
 import system
 import ./assignment { Split }
+import ./brief
 import ./decision { Criteria, Protection }
 import ./input
 import ./measures { Measure, Percent }
@@ -82,7 +83,7 @@ spec fn is_the_readout(text: [u8], options: Options) -> Bool {
   any input.add_up(_, groups, _) returned experiment {
     groups == names
       and if options.brief {
-        text == report.brief(experiment, names, options.criteria(), options.confidence)
+        text == brief.line(experiment, names, options.criteria(), options.confidence)
       } else {
         text == report.readout(experiment, names, options.criteria(), options.confidence)
       }
@@ -133,7 +134,7 @@ fn main() -> u8 {
   }
 
   text = if options.brief {
-    report.brief(experiment, names, options.criteria(), options.confidence)
+    brief.line(experiment, names, options.criteria(), options.confidence)
   } else {
     report.readout(experiment, names, options.criteria(), options.confidence)
   }

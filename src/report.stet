@@ -1,13 +1,15 @@
-// Writes the readout, in full or as one line.
-import big { Integer }
-import printf
+// Lays out the full readout.
 import unicode
 import ./assignment { GroupSizes, Split }
-import ./decision { Criteria, Judgment, Status, Verdict }
+import ./decision { Criteria, Judgment, Status }
 import ./estimates { Estimate, Findings }
 import ./measures { Lift, Measure, Percent }
+import ./numerals {
+  grouped, lift_text, places_for, plain_percent, signed, whole_percent, with_sign,
+}
 import ./plan { Confidence, Outlook, Plan }
-import ./rows { Column, Group, GroupNames }
+import ./reasons { explanation, reason }
+import ./rows { Column, GroupNames }
 import ./sums { Experiment, Sum }
 
 pub fn readout(
@@ -69,78 +71,6 @@ pub fn readout(
   text
 }
 
-// The readout in one line: what to do, who won on the goal, and why.
-pub fn brief(
-  experiment: Experiment,
-  names: GroupNames,
-  criteria: Criteria,
-  confidence: Confidence,
-) -> Text {
-  spec found = Findings.of(experiment, plan.miss_chance(confidence, criteria.plan?.day))
-  spec decided = decision.decide(found, criteria)
-  spec sizes = GroupSizes {
-    control: experiment.control.users,
-    treatment: experiment.treatment.users,
-  }
-
-  // Its recommendation, lift and reason are those that `readout` claims to print.
-  claim result
-    == decided.recommendation(criteria.plan).name
-      + day_note(criteria.plan)
-      + ": "
-      + who_won(decision.winner(found, criteria), names)
-      + " on "
-      + criteria.goal.label
-      + " ("
-      + brief_lift(found.lift(criteria.goal))
-      + "). "
-      + explanation(decided, criteria).replace("\n", " ")
-      + "\n"
-
-  // If the sizes fail the assignment check, it says to wait, and names no winner.
-  claim if not assignment.passes_chi_squared(sizes, criteria.split) {
-    result.starts_with("wait" + day_note(criteria.plan) + ": no clear winner on ")
-  }
-
-  // It never says to launch while a protected measure is shown to be worse than its margin.
-  claim if criteria.protections.any(protection => decision.is_shown_worse(protection, found)) {
-    not result.starts_with("launch")
-  }
-
-  Judgment { findings, verdict } = decision.judge(experiment, criteria, confidence)
-  outcome = who_won(decision.winner(findings, criteria), names)
-  lift = brief_lift(findings.lift(criteria.goal))
-  why = explanation(verdict, criteria).replace("\n", " ")
-  "{verdict.recommendation(criteria.plan).name}{day_note(criteria.plan)}: "
-    + "{outcome} on {criteria.goal.label} ({lift}). {why}\n"
-}
-
-fn day_note(planned: Plan?) -> Text {
-  day = planned?.day else return ""
-  " (day {day.number} of {day.last})"
-}
-
-// As in the tables, a control character in a name can't break the line.
-fn who_won(winner: Group?, names: GroupNames) -> Text {
-  (won, lost) = match winner {
-    some(:treatment) => (names.treatment, names.control)
-    some(:control) => (names.control, names.treatment)
-    none => return "no clear winner"
-  }
-
-  "{printf.replace_control_chars(won)} beats {printf.replace_control_chars(lost)}"
-}
-
-fn brief_lift(lift: Lift?) -> Text {
-  claim match lift {
-    some(known) =>
-      result == with_sign(known.low.text()) + "% to " + with_sign(known.high.text()) + "%"
-    none => result == "lift unknown"
-  }
-
-  if lift is none { "lift unknown" } else { lift_text(lift) }
-}
-
 const totals_in_order: List<Column> = [
   :visits_before,
   :purchases_before,
@@ -184,12 +114,6 @@ fn total_cells(experiment: Experiment, names: GroupNames) -> List<List<Text>> {
   lines
 }
 
-fn grouped(number: Integer) -> Text {
-  claim result == decimal_with_commas(number.value())
-
-  number.decimal().with_commas()
-}
-
 fn assignment_check(sizes: GroupSizes, split: Split) -> Text {
   spec is_fair = assignment.passes_chi_squared(sizes, split)
   claim result.starts_with(
@@ -210,7 +134,7 @@ fn plan_line(planned: Plan?) -> Text {
 fn changes(findings: Findings, names: GroupNames, confidence: Confidence) -> Text {
   claim result.ends_with(unicode.format_table(change_cells(findings, names), change_alignments))
 
-  "Adjusted for earlier behavior, with {plain(confidence)} intervals. Spending is in cents.\n"
+  "Adjusted for earlier behavior, with {plain_percent(confidence)} intervals. Spending is in cents.\n"
     + unicode.format_table(change_cells(findings, names), change_alignments)
 }
 
@@ -223,10 +147,6 @@ spec fn shows_lift(cells: [Text], measure: Measure, interval: Lift?) -> Bool {
       and cells[4] == with_sign(lift.low.text()) + "% to " + with_sign(lift.high.text()) + "%"
     none => cells.size <= 4 or cells[4] == "unknown"
   }
-}
-
-spec fn with_sign(number: [u8]) -> [u8] {
-  if number.first() == '-' { number } else { ['+'] + number }
 }
 
 fn change_cells(findings: Findings, names: GroupNames) -> List<List<Text>> {
@@ -263,27 +183,6 @@ fn estimate_cells(estimate: Estimate) -> List<Text> {
   ]
 }
 
-// Enough decimal places to show five digits of a level, and at least two.
-fn places_for(level: F64) -> Int {
-  if level == 0.0 { 2 } else { (4.0 - level.log10().floor()).to_int_clamped(2, 100) }
-}
-
-fn lift_text(lift: Lift?) -> Text {
-  Lift { low, high } = lift else return "unknown"
-  "{signed(low.text())}% to {signed(high.text())}%"
-}
-
-fn signed(number: Str) -> Text {
-  if number.starts_with("-") { number } else { "+{number}" }
-}
-
-fn whole_percent(part: F64) -> Text {
-  digits = (100.0 * part).to_fixed(0)
-  if digits == "-0" { "0%" } else { "{digits}%" }
-}
-
-fn plain(percent: Percent) -> Text { "{percent.text().without_trailing_zeros()}%" }
-
 fn criteria_table(findings: Findings, criteria: Criteria, outlook: Outlook?) -> Text {
   unicode.format_table(criteria_cells(findings, criteria, outlook), [])
 }
@@ -309,14 +208,14 @@ fn criteria_cells(findings: Findings, criteria: Criteria, outlook: Outlook?) -> 
 
   (goal, min_lift) = (criteria.goal, criteria.min_lift)
   var lines: List<List<Text>> = [
-    [Text("Goal"), "{goal.label} lift is above {plain(min_lift)}"]
+    [Text("Goal"), "{goal.label} lift is above {plain_percent(min_lift)}"]
       + status_cells(criteria.goal_status(findings), goal, min_lift, findings, outlook),
   ]
 
   for protection in criteria.protections {
     (measure, margin) = (protection.measure, protection.margin)
     lines.push(
-      [Text("Protected"), "{measure.label} falls by at most {plain(margin)}"]
+      [Text("Protected"), "{measure.label} falls by at most {plain_percent(margin)}"]
         + status_cells(protection.status(findings), measure, -margin, findings, outlook)
     )
   }
@@ -338,37 +237,4 @@ fn status_cells(
   }
 
   [status.name]
-}
-
-const plan_has_ended = "The plan has ended without a clear answer.\n"
-
-// The one or more lines that follow the recommendation.
-fn explanation(verdict: Verdict, criteria: Criteria) -> Text {
-  spec was_a_wait = verdict.usual == :wait and verdict.recommendation(criteria.plan) == :stop
-
-  // It agrees with the recommendation, and says that the plan has ended just when that's why a wait
-  // became a stop.
-  claim result == (if was_a_wait { plan_has_ended } else { "" }) + reason(verdict, criteria)
-
-  why = reason(verdict, criteria)
-  if verdict.is_out_of_time(criteria.plan) { plan_has_ended + why } else { why }
-}
-
-fn reason(verdict: Verdict, criteria: Criteria) -> Text {
-  match verdict {
-    :unfair_assignment =>
-      "There's no winner. The group sizes don't fit the planned split, so the estimates can't be\n"
-        + "trusted. More users won't mend that: find the fault in assignment or logging."
-    :protection_broken => "A protected measure is shown to be worse than its margin allows."
-    :too_few_users => "The goal is judged once each group has {criteria.min_users.with_commas()} users (--min-users)."
-    :too_few_days => {
-      min_days = criteria.plan?.min_days else panic("only a plan has days to wait for")
-      "The goal is judged from day {min_days} (--min-days)."
-    }
-    :goal_missed => "The goal's lift is shown to be no more than {plain(criteria.min_lift)}."
-    :goal_unclear => "It isn't yet clear whether the goal is met."
-    :protection_unclear =>
-      "The goal is met, but a protected measure may be worse than its margin allows."
-    :criteria_met => "Every criterion is met."
-  }
 }

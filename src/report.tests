@@ -1,6 +1,7 @@
 // The claims stop at a table's cells. These tests read the text, as a user would.
 import random
 import sim
+import ./brief
 import ./decision { Protection }
 import ./plan { Day }
 import ./rows { User }
@@ -119,7 +120,8 @@ fn check_with_each_plan(experiment: Experiment, unplanned: Criteria, confidence:
     expect recommended(text) == called_for(text, criteria)
     expect not text.contains(" \n")
     check_needs(text, has_days_left: planned?.day.number is some(1..=13))
-    expect brief(experiment, GroupNames {}, criteria, confidence) == by_hand(text, criteria.goal)
+    expect brief.line(experiment, GroupNames {}, criteria, confidence)
+      == by_hand(text, criteria.goal)
   }
 }
 
@@ -173,7 +175,7 @@ test "a group's name can't break the brief line" {
     (:spend_per_user, "launch: né\u{FFFD}w beats a\u{FFFD}launch: b\u{FFFD} on "),
     (:visits_per_user, "stop: a\u{FFFD}launch: b\u{FFFD} beats né\u{FFFD}w on "),
   )
-  line = brief(trade_off(1, 30, 30), names, criteria_of(goal, 0, []), 95)
+  line = brief.line(trade_off(1, 30, 30), names, criteria_of(goal, 0, []), 95)
   expect line.starts_with(start) and line.lines().size == 1
 }
 
@@ -187,7 +189,7 @@ test "the brief line names no winner if the change is known, but the lift isn't"
   criteria = criteria_of(:spend_per_user, 0, [])
   text = readout(experiment, GroupNames {}, criteria, 95)
   expect cells_after("spend-per-user", text)[4] == "unknown"
-  expect brief(experiment, GroupNames {}, criteria, 95)
+  expect brief.line(experiment, GroupNames {}, criteria, 95)
     == "wait: no clear winner on spend-per-user (lift unknown). "
       + "It isn't yet clear whether the goal is met.\n"
 }

@@ -13,10 +13,11 @@ part proofs/decode
 // What a row has, from left to right. A step skips at most 255 cells.
 type Step = skip(u8) | group | number(Column)
 
-pub type Plan { pub readonly layout: Layout, steps: List<Step> }
+// The steps for reading a row, as worked out once from the header.
+pub type Decoder { pub readonly layout: Layout, steps: List<Step> }
   claim covers(@steps, @layout, @layout.width)
 
-pub fn Plan.of(layout: Layout) -> Plan {
+pub fn Decoder.of(layout: Layout) -> Decoder {
   claim result.layout == layout
 
   var steps = List<Step>()
@@ -34,7 +35,7 @@ pub fn Plan.of(layout: Layout) -> Plan {
     }
   }
 
-  Plan { layout, steps }
+  Decoder { layout, steps }
 }
 
 const every_row: RowSet = [u64.max_value(); batch_count]
@@ -47,7 +48,7 @@ pub fn fill(
   text: [u8],
   starts: Starts,
   count: RowCount,
-  plan: Plan,
+  decoder: Decoder,
 ) -> RowSet {
   require text.size >= reach
   proved require lines.are_lines(text, starts, count), block.has_ones()
@@ -57,7 +58,8 @@ pub fn fill(
   // A row that it reads has the group and the numbers that the format gives its line.
   claim every row in 0..block_rows {
     if block.user(row) is some(user) {
-      row < count and format.spells(line_at(text, starts[row], starts[row + 1]), plan.layout, user)
+      row < count
+        and format.spells(line_at(text, starts[row], starts[row + 1]), decoder.layout, user)
     }
   }
 
@@ -68,18 +70,18 @@ pub fn fill(
 
   var groups = [no_row, no_row], unclosed = no_row
   scanner.begin(starts, count)
-  spec job = Job { text, starts, count, layout: plan.layout }
+  spec job = Job { text, starts, count, layout: decoder.layout }
   proof job.begins(Progress { block, scanner, groups, unclosed })
-  for place, step in plan.steps {
+  for place, step in decoder.steps {
     invariant job.has_read(
       Progress { block, scanner, groups, unclosed },
-      cells_in(plan.steps[..place]),
+      cells_in(decoder.steps[..place]),
     )
 
     spec before = Progress { block, scanner, groups, unclosed }
-    spec cell = cells_in(plan.steps[..place])
-    is_last = place == plan.steps.size - 1
-    proof only_the_last_step_ends(plan, place)
+    spec cell = cells_in(decoder.steps[..place])
+    is_last = place == decoder.steps.size - 1
+    proof only_the_last_step_ends(decoder, place)
     if step is :skip(cell_count) {
       scanner.skip_cells(text, cell_count, is_last)
       proof job.skips(before, Progress { block, scanner, groups, unclosed }, cell, cell_count)
@@ -91,7 +93,7 @@ pub fn fill(
     if step is :number(column) {
       read_number(edit block, edit scanner, text, column)
     } else {
-      groups = read_group(edit scanner, text, plan.layout.names, quoted else no_row)
+      groups = read_group(edit scanner, text, decoder.layout.names, quoted else no_row)
     }
 
     spec inside = scanner
@@ -116,12 +118,12 @@ pub fn fill(
   }
 
   spec last = Progress { block, scanner, groups, unclosed }
-  prove job.has_read(last, plan.layout.width)
+  prove job.has_read(last, decoder.layout.width)
   sure = without(scanner.finish(), unclosed)
   left = set_masks(edit block, groups, sure, count)
   prove every row in 0..block_rows {
     if block.is_in(0, row) or block.is_in(1, row) {
-      job.is_going(last, plan.layout.width, row) and job.is_whole_row(block, row)
+      job.is_going(last, decoder.layout.width, row) and job.is_whole_row(block, row)
     }
   } by {
     if block.is_in(0, row) or block.is_in(1, row) { job.ends(last, block, row) }

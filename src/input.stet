@@ -1,7 +1,7 @@
 // Reads the input a piece at a time, and adds the pieces up on all cores.
 import cores
 import io
-import ./decode { Plan }
+import ./decode { Decoder }
 import ./format { is_first_bad_line, lines_of }
 import ./pieces { BadLine, PieceReader, Tally }
 import ./ranges { Cursor, Range, is_input, line_start }
@@ -15,24 +15,28 @@ part proofs/input
 // - `read`: from a file. They're still in the core's cache when they're added up.
 // - `range`: of a file, to read by itself.
 // - `piece`: from a stream.
-pub data Sizes { read: Size = 1 << 17, range: Size = 1 << 22, piece: Size = 1 << 17 }
+pub data ChunkBytes { read: Size = 1 << 17, range: Size = 1 << 22, piece: Size = 1 << 17 }
 
 // Reads standard input if there's no path.
-pub fn add_up(path: Path?, names: GroupNames, sizes: Sizes = Sizes {}) -> Experiment {
+pub fn add_up(
+  path: Path?,
+  names: GroupNames,
+  chunk_bytes: ChunkBytes = ChunkBytes {},
+) -> Experiment {
   // The sums are those of a file or of a stream, read by the layout that a header gave.
-  claim before add_up_file(_, _, plan, _) { is_from_header(plan, names) }
-  claim before add_up_stream(_, _, plan) { is_from_header(plan, names) }
+  claim before add_up_file(_, _, decoder, _) { is_from_header(decoder, names) }
+  claim before add_up_stream(_, _, decoder) { is_from_header(decoder, names) }
   claim if succeeds {
     (any add_up_file returned tally { result == tally.experiment })
       or any add_up_stream returned ended { result == ended.0.experiment }
   }
 
   opened = if path is some(name) { io.open(name) } else { io.open_stdin() }
-  file = opened else return read_and_add_up(none, names, sizes)
+  file = opened else return read_and_add_up(none, names, chunk_bytes)
 
   // A change can also make a good line look bad.
   at_start = file.stat()
-  experiment = read_and_add_up(opened, names, sizes) catch BadLine(bad) {
+  experiment = read_and_add_up(opened, names, chunk_bytes) catch BadLine(bad) {
     refuse_if_changed(file, at_start)
     fail bad
   }
@@ -46,25 +50,25 @@ fn refuse_if_changed(file: io.File, at_start: io.Stat) {
   if at_start.kind is :file and file.stat() != at_start { fail file.error(:changed) }
 }
 
-fn read_and_add_up(opened: io.File?, names: GroupNames, sizes: Sizes) -> Experiment {
+fn read_and_add_up(opened: io.File?, names: GroupNames, chunk_bytes: ChunkBytes) -> Experiment {
   var reader = if opened is some(file) { file.reader() } else { io.stdin() }
   (header, header_line) = read_header(edit reader)
   layout = Layout.from_header(header, names) catch problem {
     fail BadLine { line: header_line, problem }
   }
 
-  plan = Plan.of(layout)
+  decoder = Decoder.of(layout)
 
   // Some special files hold more than the size that they report.
-  total = (if opened is some(file) and reader.size() is some(size) and size >= reader.position() {
-    add_up_file(file, Range { start: reader.position(), end: size }, plan, sizes)
+  tally = (if opened is some(file) and reader.size() is some(size) and size >= reader.position() {
+    add_up_file(file, Range { start: reader.position(), end: size }, decoder, chunk_bytes)
   } else {
-    add_up_stream(Source.after(reader, sizes.piece), opened, plan).0
+    add_up_stream(Source.after(reader, chunk_bytes.piece), opened, decoder).0
   }) catch BadLine(bad) {
     fail BadLine { ..bad, line: header_line + bad.line }
   }
 
-  total.experiment
+  tally.experiment
 }
 
 // Returns the first line that isn't empty, and its number.
@@ -78,82 +82,82 @@ fn read_header(edit reader: io.Reader) -> (List<u8>, Int) {
   fail BadLine { line: 1, problem: :no_header }
 }
 
-spec fn is_from_header(plan: Plan, names: GroupNames) -> Bool {
-  any Layout.from_header returned layout { layout == plan.layout and layout.names == names }
+spec fn is_from_header(decoder: Decoder, names: GroupNames) -> Bool {
+  any Layout.from_header returned layout { layout == decoder.layout and layout.names == names }
 }
 
 // Each core reads its own ranges of the file, so nothing is copied from one core to another.
-fn add_up_file(file: io.File, rows: Range, plan: Plan, sizes: Sizes) -> Tally {
+fn add_up_file(file: io.File, rows: Range, decoder: Decoder, chunk_bytes: ChunkBytes) -> Tally {
   require 0 < rows.start <= rows.end
 
   // However the file is cut, the sums are those of the lines that start in `rows`.
   claim never uses files except [files.read]
   claim every contents: List<u8> {
     if succeeds and is_input(file, rows.end, contents) {
-      result.is_of(lines_in(contents[..rows.end], rows), plan.layout)
+      result.is_of(lines_in(contents[..rows.end], rows), decoder.layout)
     }
   }
 
-  parts = rows.split(sizes.range)
-  total = cores.fold(
+  parts = rows.split(chunk_bytes.range)
+  merged = cores.fold(
     parts,
     :in_order,
-    Total {},
-    range => add_up_range(file, range, rows.end, sizes.read, plan),
-    (edit sum, take outcome) => sum.add(outcome),
+    MergedPieces {},
+    range => add_up_range(file, range, rows.end, chunk_bytes.read, decoder),
+    (edit so_far, take outcome) => so_far.add(outcome),
   )
 
   prove every contents: List<u8> {
     if is_input(file, rows.end, contents) {
       every i in 0..parts.size {
-        total.pieces[i].is_of(lines_in(contents[..rows.end], parts[i]), plan.layout)
+        merged.pieces[i].is_of(lines_in(contents[..rows.end], parts[i]), decoder.layout)
       }
     }
   }
 
   prove every contents: List<u8> {
     if is_input(file, rows.end, contents) {
-      total.tally.is_of(lines_in(contents[..rows.end], rows), plan.layout)
+      merged.tally.is_of(lines_in(contents[..rows.end], rows), decoder.layout)
     }
   } by {
     if is_input(file, rows.end, contents) {
       text = contents[..rows.end]
       ranges_join(text, parts, rows.start, rows.end)
-      pieces_add_up(total, parts.map(part => lines_in(text, part)), plan.layout)
+      pieces_add_up(merged, parts.map(part => lines_in(text, part)), decoder.layout)
     }
   }
 
-  total.tally
+  merged.tally
 }
 
 // The cores take turns to read a piece, so one is reading while the others add.
-fn add_up_stream(take source: Source, file: io.File?, plan: Plan) -> (Tally, Source) {
+fn add_up_stream(take source: Source, file: io.File?, decoder: Decoder) -> (Tally, Source) {
   proved require source.is_in_step(), source.pieces == []
 
   // However the stream is cut, it's read to its end, and the sums are those of its lines.
   claim if succeeds {
-    result.1.has_ended and result.0.is_of(lines_of(result.1.received), plan.layout)
+    result.1.has_ended and result.0.is_of(lines_of(result.1.received), decoder.layout)
   }
 
-  (total, spent) = cores.fold_stream(
+  (merged, spent) = cores.fold_stream(
     source,
     (edit state) => state.next(file),
     :in_order,
-    Total {},
-    piece => add_up_piece(piece, plan),
-    (edit sum, take outcome) => sum.add(outcome),
+    MergedPieces {},
+    piece => add_up_piece(piece, decoder),
+    (edit so_far, take outcome) => so_far.add(outcome),
   )
 
   prove spent.is_in_step(), spent.has_ended
-  prove total.pieces.size == spent.pieces.size
+  prove merged.pieces.size == spent.pieces.size
   prove every i in 0..spent.pieces.size {
-    total.pieces[i].is_of(lines_of(spent.pieces[i]), plan.layout)
+    merged.pieces[i].is_of(lines_of(spent.pieces[i]), decoder.layout)
   }
 
-  proof pieces_add_up(total, spent.pieces.map(piece => lines_of(piece)), plan.layout)
+  proof pieces_add_up(merged, spent.pieces.map(piece => lines_of(piece)), decoder.layout)
   prove spent.pieces.map(piece => lines_of(piece)).flat_map(part => part)
     == spent.pieces.flat_map(piece => lines_of(piece))
-  (total.tally, spent)
+  (merged.tally, spent)
 }
 
 // A bad line's number in the whole input isn't known until the pieces before it have been added.
@@ -181,19 +185,19 @@ fn add_up_range(
   range: Range,
   file_size: Size,
   read_size: Size,
-  plan: Plan,
+  decoder: Decoder,
 ) -> Outcome {
   claim never uses files except [files.read]
   claim every contents: List<u8> {
     if succeeds and is_input(file, file_size, contents) {
-      result.is_of(lines_in(contents[..file_size], range), plan.layout)
+      result.is_of(lines_in(contents[..file_size], range), decoder.layout)
     }
   }
 
   var cursor = Cursor.of(file, range, file_size, read_size), reader = PieceReader.new()
   spec (start, end) = (cursor.at, cursor.end)
   while cursor.at < cursor.end {
-    invariant start <= cursor.at, cursor.end == end, reader.has_added(reader.added, plan.layout)
+    invariant start <= cursor.at, cursor.end == end, reader.has_added(reader.added, decoder.layout)
     invariant every contents: List<u8> {
       if is_input(file, file_size, contents) {
         reader.added == lines_of(contents[start..cursor.at])
@@ -218,29 +222,30 @@ fn add_up_range(
       }
     }
 
-    reader.add(cursor.buffer, size, plan) catch bad { return :refused(bad) }
+    reader.add(cursor.buffer, size, decoder) catch bad { return :refused(bad) }
   }
 
   :added(reader.finish())
 }
 
-fn add_up_piece(piece: Piece, plan: Plan) -> Outcome {
+fn add_up_piece(piece: Piece, decoder: Decoder) -> Outcome {
   claim piece.size <= piece.buffer.size
-    and result.is_of(lines_of(piece.buffer[..piece.size]), plan.layout)
+    and result.is_of(lines_of(piece.buffer[..piece.size]), decoder.layout)
 
   var reader = PieceReader.new()
-  reader.add(piece.buffer, piece.size, plan) catch bad { return :refused(bad) }
+  reader.add(piece.buffer, piece.size, decoder) catch bad { return :refused(bad) }
   :added(reader.finish())
 }
 
-// The pieces so far. Their lines are counted from the one after the header.
-type Total { tally: Tally = Tally {}, pieces: ProofOnly<List<Tally>> = proof_only([]) }
+// The tally of all the pieces so far, whose lines are counted from the one after the header. The
+// proofs also keep each piece's own.
+type MergedPieces { tally: Tally = Tally {}, pieces: ProofOnly<List<Tally>> = proof_only([]) }
   claim @tally.lines == @pieces.sum(piece => piece.lines)
   claim every figure: Figure {
     @tally.experiment.value(figure) == @pieces.sum(piece => piece.experiment.value(figure))
   }
 
-fn Total.add(edit self, take outcome: Outcome) {
+fn MergedPieces.add(edit self, take outcome: Outcome) {
   claim match outcome {
     :added(piece) => succeeds and @pieces == old @pieces + [piece]
     :refused(bad) =>

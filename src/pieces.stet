@@ -1,7 +1,7 @@
 // Adds up a piece of the input that holds whole lines.
 import masks
 import ./blocks { Accumulator, Block, RowCount, block_rows }
-import ./decode { Plan }
+import ./decode { Decoder }
 import ./format { are_readable, is_first_bad_line, is_readable, lines_of, total, user_in }
 import ./lines { Starts, no_starts, reach, window_size }
 import ./rows { Layout, Problem }
@@ -13,6 +13,7 @@ part proofs/pieces
 // `line` counts from 1.
 pub data BadLine { line: Int, problem: Problem }
 
+// What some lines of the input add up to, and how many lines they were.
 pub data Tally { experiment: Experiment = Experiment {}, lines: Size = 0 }
 
 pub spec fn Tally.is_of(self, lines: [[u8]], layout: Layout) -> Bool {
@@ -45,18 +46,18 @@ pub fn PieceReader.new() -> PieceReader {
 }
 
 // Adds the buffer's first `size` bytes. Fails at the first line that can't be read.
-pub fn PieceReader.add(edit self, buffer: [u8], size: Size, plan: Plan) {
+pub fn PieceReader.add(edit self, buffer: [u8], size: Size, decoder: Decoder) {
   require buffer.size >= size + reach
   spec earlier = old @added
-  proved require @has_added(@added, plan.layout)
+  proved require @has_added(@added, decoder.layout)
   spec all = earlier + lines_of(buffer[..size])
-  claim if succeeds { @has_added(all, plan.layout) }
-  claim if fails bad { is_first_bad_line(all, bad.line - 1, plan.layout) }
+  claim if succeeds { @has_added(all, decoder.layout) }
+  claim if fails bad { is_first_bad_line(all, bad.line - 1, decoder.layout) }
 
   var at = 0
   while at < size {
     invariant 0 <= at, format.is_between_lines(buffer[..size], min(at, size))
-    invariant @has_added(earlier + lines_of(buffer[0..min(at, size)]), plan.layout)
+    invariant @has_added(earlier + lines_of(buffer[0..min(at, size)]), decoder.layout)
 
     // Vectors load fastest from a multiple of 64.
     window = at.round_down(64)
@@ -67,10 +68,10 @@ pub fn PieceReader.add(edit self, buffer: [u8], size: Size, plan: Plan) {
       block_size = window + @starts.value[count] - at
       proof {
         lines.listed_lines_are_the_texts(text, @starts.value, count)
-        comes_next(earlier, buffer, at, at + block_size, size, plan.layout)
+        comes_next(earlier, buffer, at, at + block_size, size, decoder.layout)
       }
 
-      @add_block(text, count, plan)
+      @add_block(text, count, decoder)
       @usual_line_size = block_size / count
       at += block_size
     } else {
@@ -78,11 +79,11 @@ pub fn PieceReader.add(edit self, buffer: [u8], size: Size, plan: Plan) {
       line = buffer[at..size].cut('\n').0
       proof {
         format.one_line(buffer, at, at + line.size, min(at + line.size + 1, size))
-        comes_next(earlier, buffer, at, min(at + line.size + 1, size), size, plan.layout)
+        comes_next(earlier, buffer, at, min(at + line.size + 1, size), size, decoder.layout)
         prove line == buffer[at..at + line.size]
       }
 
-      @add_line(line, plan.layout)
+      @add_line(line, decoder.layout)
       at += line.size + 1
     }
   }
@@ -109,37 +110,37 @@ fn PieceReader.add_line(edit self, line: [u8], layout: Layout) {
   @added = proof_only(all)
 }
 
-fn PieceReader.add_block(edit self, text: [u8], count: RowCount, plan: Plan) {
+fn PieceReader.add_block(edit self, text: [u8], count: RowCount, decoder: Decoder) {
   require text.size >= reach
-  proved require lines.are_lines(text, @starts.value, count), @has_added(@added, plan.layout)
+  proved require lines.are_lines(text, @starts.value, count), @has_added(@added, decoder.layout)
   spec earlier = old @added
   proved require every row in 0..=count { @starts.value[row] <= window_size }
   spec found = lines.listed(text, old @starts.value, count)
-  claim if succeeds { @has_added(earlier + found, plan.layout) }
+  claim if succeeds { @has_added(earlier + found, decoder.layout) }
   claim if fails bad {
-    is_first_bad_line(earlier + found, bad.line - 1, plan.layout)
+    is_first_bad_line(earlier + found, bad.line - 1, decoder.layout)
   }
 
   edit block = @accumulator.block.value
-  left = decode.fill(edit block, edit @scanner.value, text, @starts.value, count, plan)
+  left = decode.fill(edit block, edit @scanner.value, text, @starts.value, count, decoder)
   spec filled = @accumulator.block.value
   prove every row in 0..count {
-    has_row(left, row) or filled.user(row) == user_in(found[row], plan.layout)
+    has_row(left, row) or filled.user(row) == user_in(found[row], decoder.layout)
   }
 
-  prove @has_parsed(old self, found, left, 0, plan.layout) by {
-    filled_rows(filled, found, left, plan.layout, block_rows)
+  prove @has_parsed(old self, found, left, 0, decoder.layout) by {
+    filled_rows(filled, found, left, decoder.layout, block_rows)
   }
 
-  proof format.bad_line_moves(earlier, found, [], plan.layout)
+  proof format.bad_line_moves(earlier, found, [], decoder.layout)
   for batch, all in left {
-    invariant @has_parsed(old self, found, left, 64 * batch, plan.layout)
+    invariant @has_parsed(old self, found, left, 64 * batch, decoder.layout)
 
     var rows = all
     spec var next = 64 * batch
     while rows != 0 {
       invariant 64 * batch <= next <= 64 * batch + 64,
-        @has_parsed(old self, found, left, next, plan.layout)
+        @has_parsed(old self, found, left, next, decoder.layout)
       invariant every k in 0..64 {
         has_bit(rows, k) == (64 * batch + k >= next and has_row(left, 64 * batch + k))
       }
@@ -149,11 +150,11 @@ fn PieceReader.add_block(edit self, text: [u8], count: RowCount, plan: Plan) {
 
       prove found[row] == format.without_cr(text[@starts.value[row]..@starts.value[row + 1] - 1])
       proof {
-        none_left_between(found, left, plan.layout, next, row)
-        one_more_parsed(found, left, plan.layout, row)
+        none_left_between(found, left, decoder.layout, next, row)
+        one_more_parsed(found, left, decoder.layout, row)
       }
 
-      @parse_into(row, text[@starts.value[row]..@starts.value[row + 1] - 1], plan.layout)
+      @parse_into(row, text[@starts.value[row]..@starts.value[row + 1] - 1], decoder.layout)
       rows = masks.clear_first_set_bit(rows)
       spec next = row + 1
     }
@@ -164,8 +165,8 @@ fn PieceReader.add_block(edit self, text: [u8], count: RowCount, plan: Plan) {
   }
 
   proof {
-    all_parsed(found, left, plan.layout)
-    format.totals_join(earlier, found, plan.layout)
+    all_parsed(found, left, decoder.layout)
+    format.totals_join(earlier, found, decoder.layout)
   }
 
   @accumulator.flush()

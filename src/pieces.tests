@@ -54,7 +54,7 @@ fn plain(text: [u8], titles: [Text], names: [Text]) -> Outcome {
 
 fn fast(text: [u8], titles: [Text], names: [Text]) -> Outcome {
   var reader = PieceReader.new()
-  reader.add(padded(text), text.size, Plan.of(layout_of(titles, names))) catch bad {
+  reader.add(padded(text), text.size, Decoder.of(layout_of(titles, names))) catch bad {
     return :bad_line(bad.line)
   }
 
@@ -212,7 +212,7 @@ fn rows_left(text: [u8], titles: [Text], names: [Text]) -> Int {
   buffer = padded(text)
   count = lines.find(edit starts, buffer, 0, text.size, 0)
   expect starts[count] == text.size
-  decode.fill(edit block, edit state, buffer, starts, count, Plan.of(layout_of(titles, names)))
+  decode.fill(edit block, edit state, buffer, starts, count, Decoder.of(layout_of(titles, names)))
     .sum(rows => rows.count_ones())
 }
 

@@ -292,7 +292,8 @@ inline fn Search.advance(
   moving
 }
 
-// Does that for 64 rows, from row `at` on.
+// Moves each of the 64 rows from row `at` on past the comma that ends the last cell to be skipped.
+// That comma is among those that were last marked for the row.
 inline fn Search.pass_last_comma(self, edit positions: [Offset; block_rows], at: Int, count: u8) {
   proved require 0 <= at <= block_rows - 64
   proved require every row in at..at + 64 { 1 <= @to_go[row] <= count }
@@ -304,7 +305,7 @@ inline fn Search.pass_last_comma(self, edit positions: [Offset; block_rows], at:
     }
   }
 
-  var commas = [u32(0); 64], sizes = [u16(0); 64]
+  var commas = [u32(0); 64], distances = [u16(0); 64]
   for k in 0..64 { commas[k] = mask_of(@commas, at + k) }
   for passed in 1..u32(min(count, 32)) {
     invariant every k in 0..64 {
@@ -316,10 +317,12 @@ inline fn Search.pass_last_comma(self, edit positions: [Offset; block_rows], at:
     }
   }
 
-  for k in 0..64 { sizes[k] = u16((commas[k] ^ (commas[k] -% 1)).count_ones()) }
+  for k in 0..64 {
+    distances[k] = u16((commas[k] ^ (commas[k] -% 1)).count_ones())
+  }
 
   for k in 0..64 {
-    positions[at + k] = min(positions[at + k] + sizes[k], window_size + 1)
+    positions[at + k] = min(positions[at + k] + distances[k], window_size + 1)
   }
 }
 

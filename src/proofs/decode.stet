@@ -62,13 +62,14 @@ spec fn covers(steps: [Step], layout: Layout, width: Int) -> Bool {
     and every place, step in steps { step.fits(layout, cells_in(steps[..place])) }
 }
 
-proof fn only_the_last_step_ends(plan: Plan, place: Int) {
-  require 0 <= place < plan.steps.size
+proof fn only_the_last_step_ends(decoder: Decoder, place: Int) {
+  require 0 <= place < decoder.steps.size
 
-  spec end = cells_in(plan.steps[..place + 1])
-  claim end == cells_in(plan.steps[..place]) + plan.steps[place].width(),
-    cells_in(plan.steps[..place]) >= 0
-  claim end <= plan.layout.width, (end == plan.layout.width) == (place == plan.steps.size - 1)
+  spec end = cells_in(decoder.steps[..place + 1])
+  claim end == cells_in(decoder.steps[..place]) + decoder.steps[place].width(),
+    cells_in(decoder.steps[..place]) >= 0
+  claim end <= decoder.layout.width,
+    (end == decoder.layout.width) == (place == decoder.steps.size - 1)
 }
 
 // What `fill` is given.

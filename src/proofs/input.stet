@@ -1,12 +1,12 @@
 // Why the pieces' sums add up to those of the whole input.
 part of input
 
-proof fn pieces_add_up(total: Total, parts: [[[u8]]], layout: Layout) {
-  require total.pieces.size == parts.size,
-    every i in 0..parts.size { total.pieces[i].is_of(parts[i], layout) }
-  claim total.tally.is_of(parts.flat_map(part => part), layout)
+proof fn pieces_add_up(merged: MergedPieces, parts: [[[u8]]], layout: Layout) {
+  require merged.pieces.size == parts.size,
+    every i in 0..parts.size { merged.pieces[i].is_of(parts[i], layout) }
+  claim merged.tally.is_of(parts.flat_map(part => part), layout)
 
-  first_pieces_add_up(total.pieces, parts, layout)
+  first_pieces_add_up(merged.pieces, parts, layout)
 }
 
 proof fn first_pieces_add_up(pieces: [Tally], parts: [[[u8]]], layout: Layout) {

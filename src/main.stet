@@ -10,7 +10,7 @@ import ./measures { Measure, Percent }
 import ./pieces { BadLine }
 import ./plan { Confidence, Day, DayNumber, Plan }
 import ./report
-import ./rows { GroupNames }
+import ./rows { GroupNames, Problem }
 import ./sums { Experiment }
 
 // Judges an experiment from a CSV file with a row for each user, and these columns: group,
@@ -64,8 +64,9 @@ fn Options.criteria(self) -> Criteria {
 
 fn Options.plan(self) -> Plan? { Plan(try @day, @min_days) }
 
-// `reject_repeats` lets a flag through, and a List of flags would be shown in the help as one that
-// can be repeated. Before any `--`, this word can only be the flag.
+// No option but --protect may be given twice. `cli.read` refuses a repeat only of an option that
+// takes a value, and --brief is the one that takes none, so it's counted here. An argument after
+// `--` is a file's name, and doesn't count.
 fn is_brief_repeated() -> Bool {
   args = Env.args()
   options_end = args.find_where(arg => arg == "--") else args.size
@@ -95,25 +96,26 @@ spec fn has_user(experiment: Experiment) -> Bool {
 }
 
 fn main() -> u8 {
-  // All that's printed, apart from help, is one readout, after all the input has been added up.
+  // What's printed: apart from help, only the readout of what was added up, and that at most once.
+  claim never uses Stdout except [io.write_stdout, cli.read, cli.report]
+  claim input.add_up.calls.size <= 1, io.write_stdout.calls.size <= 1
   claim before io.write_stdout(text) {
     any cli.read<Options> returned options { is_the_readout(text, options) }
   }
 
-  // Input that could be read gets a readout just when it has a user, and otherwise exits with 1.
-  claim before io.write_stdout(_) {
-    any input.add_up returned experiment { has_user(experiment) }
-  }
-
+  // When it's printed: always if the input could be read and has a user, and never otherwise.
   claim after input.add_up returned experiment {
     if has_user(experiment) { io.write_stdout called }
   }
 
-  claim every input.add_up returned experiment { has_user(experiment) or result == 1 }
+  claim before io.write_stdout(_) {
+    any input.add_up returned experiment { has_user(experiment) }
+  }
 
-  claim io.write_stdout.calls.size <= 1, input.add_up.calls.size <= 1
-  claim never uses Stdout except [io.write_stdout, cli.read, cli.report]
+  // The exit code: once the options are read, it's 0 just when the whole readout was written. It's
+  // 1 for input that could be read, but has no user.
   claim if cli.read<Options> never failed { (result == 0) == (io.write_stdout returned _) }
+  claim every input.add_up returned experiment { has_user(experiment) or result == 1 }
 
   options = cli.read<Options>("readout", reject_repeats: true) catch e { return cli.report(e) }
   if is_brief_repeated() {
@@ -130,7 +132,7 @@ fn main() -> u8 {
 
   // A query that failed can leave just a header, which would be a stop on the last day.
   if experiment.control.users == 0 and experiment.treatment.users == 0 {
-    return report_error(1, "the input has a header, but no rows")
+    return report_error(1, Problem.no_rows.message())
   }
 
   text = if options.brief {

@@ -28,6 +28,7 @@ pub fn GroupNames.of(self, group: Group) -> Str {
 
 pub type Problem =
   | no_header
+  | no_rows
   | carriage_return
   | missing_column(Text)
   | repeated_column(Text)
@@ -39,6 +40,7 @@ pub type Problem =
 pub fn Problem.message(self) -> Text {
   match self {
     :no_header => "the input is empty, with no header and no rows"
+    :no_rows => "the input has a header, but no rows"
     :carriage_return => "lines have to end with LF or CR LF, and not with CR alone"
     :missing_column(name) => "the header has no column named {name}"
     :repeated_column(name) => "the header has more than one column named {name}"

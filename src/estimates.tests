@@ -1,29 +1,7 @@
 import random
 import ./plan { Day }
-import ./rows { Group, User }
-import ./sums { Subtotal }
-
-// Adds them all at once, so that a simulated shop's many idle users cost next to nothing.
-fn Experiment.add_users(edit self, group: Group, count: Size, values: [Int; 6]) {
-  var subtotal = Subtotal { users: count }
-  for b, value in values {
-    subtotal.totals[b] = i128(value) * count
-    for a in 0..=b {
-      subtotal.products[sums.pair_index(a, b)] = subtotal.totals[b] * values[a]
-    }
-  }
-
-  edit own = if group == :control { @control } else { @treatment }
-  own.add_subtotal(subtotal)
-}
-
-// Users who made one visit and one purchase each, and have no past.
-fn spenders(control: [Int], treatment: [Int]) -> Experiment {
-  var experiment = Experiment {}
-  for cents in control { experiment.add_users(:control, 1, [0, 0, 0, cents, 1, 1]) }
-  for cents in treatment { experiment.add_users(:treatment, 1, [0, 0, 0, cents, 1, 1]) }
-  experiment
-}
+import ./rows { Group }
+import ./shoppers { Activity, add_users, idle_visit, one_order, spenders }
 
 fn estimated(experiment: Experiment, measure: Measure) -> Estimate {
   estimate(experiment, measure, 0.05) else panic("the test gives enough data")
@@ -70,9 +48,12 @@ test "a group needs two more users than there are earlier columns in use" {
   var rng = random.new(1), experiment = Experiment {}
   for group in Group.all {
     for _ in 0..if group == small { columns + 2 - shortfall } else { 30 } {
-      var values = [0, 0, 0, rng.between(500, 999), 1, 1]
-      for column in 0..columns { values[column] = rng.below(1000) }
-      experiment.add_users(group, 1, values)
+      var before = Activity {}
+      during = one_order(rng.between(500, 999))
+      if columns >= 1 { before.cents = rng.below(1000) }
+      if columns >= 2 { before.visits = rng.below(1000) }
+      if columns >= 3 { before.purchases = rng.below(1000) }
+      add_users(edit experiment, group, 1, before, during)
     }
   }
 
@@ -81,7 +62,7 @@ test "a group needs two more users than there are earlier columns in use" {
 
 test "one buyer in each group says nothing about the size of an order" {
   var experiment = spenders([1000], [5000])
-  for group in Group.all { experiment.add_users(group, 200, [0, 0, 0, 0, 1, 0]) }
+  for group in Group.all { add_users(edit experiment, group, 200, during: idle_visit) }
   expect estimate(experiment, :spend_per_purchase, 0.05) is none
 }
 
@@ -95,7 +76,8 @@ test "rounding makes no winner of users who did just what they did before" (seed
   var rng = random.new(seed), experiment = Experiment {}
   for i in 0..300 {
     (cents, visits, purchases) = (rng.between(500, 999), rng.between(5, 9), rng.between(1, 3))
-    experiment.add_users(Group.all[i % 2], 1, [cents, visits, purchases, cents, visits, purchases])
+    usual = Activity { visits, purchases, cents }
+    add_users(edit experiment, Group.all[i % 2], 1, before: usual, during: usual)
   }
 
   for measure in Measure.all {
@@ -105,7 +87,7 @@ test "rounding makes no winner of users who did just what they did before" (seed
 }
 
 // One period's spending, visits and purchases. Users with a stronger habit do more of each.
-fn shop(edit rng: random.Rng, habit: Int, chance_of_buying: F64) -> (Int, Int, Int) {
+fn shop(edit rng: random.Rng, habit: Int, chance_of_buying: F64) -> Activity {
   visits = rng.between(habit, 3 * habit)
   var cents = 0, purchases = 0
   for _ in 0..visits {
@@ -115,7 +97,7 @@ fn shop(edit rng: random.Rng, habit: Int, chance_of_buying: F64) -> (Int, Int, I
     }
   }
 
-  (cents, visits, purchases)
+  Activity { visits, purchases, cents }
 }
 
 // The treatment raises the chance that a visit ends in a purchase by a quarter.
@@ -126,8 +108,7 @@ fn simulated(edit rng: random.Rng) -> Experiment {
     habit = rng.between(1, 5)
     before = shop(edit rng, habit, 0.4)
     during = shop(edit rng, habit, if is_treated { 0.5 } else { 0.4 })
-    values = [before.0, before.1, before.2, during.0, during.1, during.2]
-    experiment.add(User { group: if is_treated { :treatment } else { :control }, values })
+    add_users(edit experiment, if is_treated { :treatment } else { :control }, 1, before, during)
   }
 
   experiment
@@ -188,7 +169,7 @@ table Shape    | control: Int | treatment: Int | chance: F64 | skew: F64 | lift:
 }
 
 // One period's spending, visits and purchases. A user's habit has a mean of 3.
-fn Shape.shop(self, edit rng: random.Rng, habit: Int, lift: Percent) -> [Int; 3] {
+fn Shape.shop(self, edit rng: random.Rng, habit: Int, lift: Percent) -> Activity {
   var cents = 0, purchases = 0
   for _ in 0..habit {
     if rng.chance(@chance * (1.0 + F64(lift) / 100.0)) {
@@ -197,17 +178,16 @@ fn Shape.shop(self, edit rng: random.Rng, habit: Int, lift: Percent) -> [Int; 3]
     }
   }
 
-  [cents, habit, purchases]
+  Activity { visits: habit, purchases, cents }
 }
 
 fn Shape.simulated(self, edit rng: random.Rng, has_past: Bool) -> Experiment {
   var experiment = Experiment {}
   for i in 0..@control + @treatment {
     (is_treated, habit) = (i >= @control, rng.between(1, 5))
-    before = if has_past { @shop(edit rng, habit, 0) } else { [0, 0, 0] }
+    before = if has_past { @shop(edit rng, habit, 0) } else { Activity {} }
     during = @shop(edit rng, habit, if is_treated { @lift } else { 0 })
-    values = [before[0], before[1], before[2], during[0], during[1], during[2]]
-    experiment.add(User { group: if is_treated { :treatment } else { :control }, values })
+    add_users(edit experiment, if is_treated { :treatment } else { :control }, 1, before, during)
   }
 
   experiment
@@ -245,9 +225,10 @@ test "a 95% interval seldom misses on either side, however uneven the split or r
 test "a price that hasn't changed has a lift of just 0" {
   var experiment = Experiment {}
   for i in 0..400 {
-    (before, during) = (i % 3, i % 7 % 3)
-    values = [999 * before, 2 + i % 5, before, 999 * during, 5, during]
-    experiment.add_users(Group.all[i % 2], 1, values)
+    (earlier, later) = (i % 3, i % 7 % 3)
+    before = Activity { visits: 2 + i % 5, purchases: earlier, cents: 999 * earlier }
+    during = Activity { visits: 5, purchases: later, cents: 999 * later }
+    add_users(edit experiment, Group.all[i % 2], 1, before, during)
   }
 
   expect estimated(experiment, :spend_per_purchase).lift == Lift { low: 0, high: 0 }
@@ -257,10 +238,14 @@ test "a price that hasn't changed has a lift of just 0" {
 fn with_outliers(seed: Int, cents: Int) -> Experiment {
   var rng = random.new(seed), experiment = Experiment {}
   for i in 0..200 {
-    experiment.add_users(Group.all[i % 2], 1, [rng.below(5000), 1, 1, rng.below(5000), 1, 1])
+    (before, during) = (one_order(rng.below(5000)), one_order(rng.below(5000)))
+    add_users(edit experiment, Group.all[i % 2], 1, before, during)
   }
 
-  for group in Group.all { experiment.add_users(group, 1, [cents, 1, 1, cents, 1, 1]) }
+  for group in Group.all {
+    add_users(edit experiment, group, 1, before: one_order(cents), during: one_order(cents))
+  }
+
   experiment
 }
 
@@ -270,7 +255,7 @@ test "a placeholder of thirteen nines doesn't make the change certain" {
 
 test "two buyers among 49 users are still two" {
   var experiment = spenders([900, 950], [900, 950])
-  for group in Group.all { experiment.add_users(group, 47, [0, 0, 0, 0, 1, 0]) }
+  for group in Group.all { add_users(edit experiment, group, 47, during: idle_visit) }
   expect estimate(experiment, :spend_per_purchase, 0.05) is not none
 }
 
@@ -280,10 +265,12 @@ test "a lift that's exact is printed exactly" (seed: u16, dollars: u8, rise: u8)
   (price, percent) = (100 * (1 + Int(dollars)), if has_past { 0 } else { Int(rise) - 99 })
   var rng = random.new(seed), experiment = Experiment {}
   for i in 0..200 {
-    (before, during) = (if has_past { rng.below(3) } else { 0 }, rng.below(3))
-    cents = during * if i % 2 == 0 { price } else { price * (100 + percent) / 100 }
-    values = [price * before, before * rng.between(1, 9), before, cents, 5, during]
-    experiment.add_users(Group.all[i % 2], 1, values)
+    (earlier, later) = (if has_past { rng.below(3) } else { 0 }, rng.below(3))
+    new_price = if i % 2 == 0 { price } else { price * (100 + percent) / 100 }
+    visits = earlier * rng.between(1, 9)
+    before = Activity { visits, purchases: earlier, cents: price * earlier }
+    during = Activity { visits: 5, purchases: later, cents: new_price * later }
+    add_users(edit experiment, Group.all[i % 2], 1, before, during)
   }
 
   exact = Percent.read("{percent}") else panic("it's a whole number")
@@ -311,7 +298,10 @@ test "nor does it when every user's spending is huge" (digits: u8) {
 test "users who bought nothing don't move the edge of too little data" (others: u8) {
   buyers = each(1, 2)
   var experiment = spenders([900, 950][..buyers], [900, 950][..buyers])
-  for group in Group.all { experiment.add_users(group, others, [0, 0, 0, 0, 1, 0]) }
+  for group in Group.all {
+    add_users(edit experiment, group, others, during: idle_visit)
+  }
+
   expect (estimate(experiment, :spend_per_purchase, 0.05) is none) == (buyers == 1)
 }
 
@@ -320,7 +310,7 @@ test "a few users who happen to be alike give no estimate" {
 
   // Three buyers in each group chose the usual product.
   var experiment = spenders([999, 999, 999], [999, 999, 999])
-  for group in Group.all { experiment.add_users(group, 1000, [0, 0, 0, 0, 1, 0]) }
+  for group in Group.all { add_users(edit experiment, group, 1000, during: idle_visit) }
   expect estimate(experiment, :spend_per_purchase, 0.05) is none
 }
 
@@ -333,7 +323,7 @@ test "users who are all alike give one once each group has 30" {
 
 test "there's none while nobody has bought" {
   var experiment = Experiment {}
-  for group in Group.all { experiment.add_users(group, 1000, [0, 0, 0, 0, 1, 0]) }
+  for group in Group.all { add_users(edit experiment, group, 1000, during: idle_visit) }
   expect estimate(experiment, each(:spend_per_user, :purchases_per_visit), 0.05) is none
 }
 
@@ -406,15 +396,17 @@ fn Club.simulated(self, edit rng: random.Rng) -> Experiment {
       visits = rng.between(1, 5) + Int(is_treated)
       if rng.chance(@share) {
         paid = Int(not rng.chance(@lapse) and not (is_treated and rng.chance(@loss)))
-        (before, during) = (999 + rng.between(0, @extra), 999 + rng.between(0, @extra))
-        experiment.add_users(group, 1, [before, 3, 1, paid * during, visits, paid])
+        before = Activity { visits: 3, purchases: 1, cents: 999 + rng.between(0, @extra) }
+        during = Activity { visits, purchases: paid, cents: paid * (999 + rng.between(0, @extra)) }
+        add_users(edit experiment, group, 1, before, during)
       } else {
         idle_by_visits[visits] += 1
       }
     }
 
     for visits, count in idle_by_visits {
-      experiment.add_users(group, count, [0, 3, 0, 0, visits, 0])
+      (before, during) = (Activity { visits: 3 }, Activity { visits })
+      add_users(edit experiment, group, count, before, during)
     }
   }
 
@@ -449,9 +441,10 @@ test "with few buyers, a variance cut of just over 90% is too little data" {
   habit = each(3043, 3044)
   var experiment = Experiment {}
   for group in Group.all {
-    for before in [9000 - habit, 9000 + habit] {
+    for cents in [9000 - habit, 9000 + habit] {
       for noise in [-1000, 1000] {
-        experiment.add_users(group, 10, [before, 0, 0, before + noise, 1, 1])
+        (before, during) = (Activity { cents }, one_order(cents + noise))
+        add_users(edit experiment, group, 10, before, during)
       }
     }
   }
@@ -466,10 +459,12 @@ test "it takes 100 effective buyers in each group to trust it, except for visits
   (buyers, most_purchases, is_enough) = each((99, 1, false), (100, 2, false), (100, 1, true))
   var experiment = Experiment {}
   for group in Group.all {
-    experiment.add_users(group, 500, [0, 3, 0, 0, 3, 0])
+    idle = Activity { visits: 3 }
+    add_users(edit experiment, group, 500, before: idle, during: idle)
     for i in 0..if group == small { buyers } else { 200 } {
-      (cents, visits, purchases) = (900 + i, 1 + i % 5, if i == 0 { most_purchases } else { 1 })
-      experiment.add_users(group, 1, [cents, visits, purchases, cents, visits, purchases])
+      purchases = if i == 0 { most_purchases } else { 1 }
+      usual = Activity { visits: 1 + i % 5, purchases, cents: 900 + i }
+      add_users(edit experiment, group, 1, before: usual, during: usual)
     }
   }
 
@@ -492,12 +487,12 @@ fn Experiment.add_shoppers(edit self, edit rng: random.Rng, group: Group, users:
   for _ in 0..users {
     if rng.chance(0.06 / size) {
       cents = (3000.0 * size * (rng.normal() - 0.5).exp()).to_int() else panic("it's finite")
-      @add_users(group, 1, [0, 0, 0, cents, 1, 1])
+      add_users(edit self, group, 1, during: one_order(cents))
       idle -= 1
     }
   }
 
-  @add_users(group, idle, [0, 0, 0, 0, 1, 0])
+  add_users(edit self, group, idle, during: idle_visit)
 }
 
 test "over 14 daily looks, fewer but larger orders seldom seem to change spending" {
@@ -527,11 +522,12 @@ test "an end is doubled for under 500 buyers whose orders are over a quarter lar
   for group in Group.all {
     (users, cents) = if group == larger { (buyers, 1250) } else { (450, 1000) }
     for step in [-500, 500] {
-      experiment.add_users(group, 200, [0, 0, 0, cents + step, 1, 1])
+      add_users(edit experiment, group, 200, during: one_order(cents + step))
     }
 
-    experiment.add_users(group, users - 401, [0, 0, 0, cents, 1, 1])
-    experiment.add_users(group, 1, [0, 0, 0, cents + extra_cent * Int(group == larger), 1, 1])
+    add_users(edit experiment, group, users - 401, during: one_order(cents))
+    last_order = one_order(cents + extra_cent * Int(group == larger))
+    add_users(edit experiment, group, 1, during: last_order)
   }
 
   plain = estimated(experiment, :spend_per_purchase)
@@ -549,18 +545,18 @@ test "an end is doubled for under 500 buyers whose orders are over a quarter lar
 
 // Each ratio's numerator is usually small and now and then ten times that, in both groups alike.
 // Only the chance that a user counts in its denominator differs.
-table rare_large(ratio: Measure, is_large: Bool) -> [Int; 6] {
-  :purchases_per_visit | false => [0, 0, 0, 999, 10, 1]
-  :purchases_per_visit | true  => [0, 0, 0, 9990, 10, 10]
-  _                    | false => [0, 0, 0, 999, 1, 1]
-  _                    | true  => [0, 0, 0, 9900, 1, 1]
+table rare_large(ratio: Measure, is_large: Bool) -> Activity {
+  :purchases_per_visit | false => Activity { visits: 10, purchases: 1, cents: 999 }
+  :purchases_per_visit | true  => Activity { visits: 10, purchases: 10, cents: 9990 }
+  _                    | false => one_order(999)
+  _                    | true  => one_order(9900)
 }
 
 test "a ratio seldom seems to change when only the number of users in its denominator does" {
   set_time_limit(120s)
   ratio: Measure = each(:spend_per_purchase, :spend_per_visit, :purchases_per_visit)
   chances = each([0.03, 0.0075], [0.005, 0.02], [0.1, 0.01])
-  idle = [0, 0, 0, 0, Int(ratio is :spend_per_purchase), 0]
+  idle = Activity { visits: Int(ratio is :spend_per_purchase) }
   var rng = random.new(6), misses = Misses {}
   for run in 0..runs {
     var experiment = Experiment {}
@@ -568,9 +564,9 @@ test "a ratio seldom seems to change when only the number of users in its denomi
       var active = 0, large = 0
       for _ in 0..2000 { active += Int(rng.chance(chances[Int(group)])) }
       for _ in 0..active { large += Int(rng.chance(0.1)) }
-      experiment.add_users(group, 2000 - active, idle)
-      experiment.add_users(group, active - large, rare_large(ratio, false))
-      experiment.add_users(group, large, rare_large(ratio, true))
+      add_users(edit experiment, group, 2000 - active, during: idle)
+      add_users(edit experiment, group, active - large, during: rare_large(ratio, false))
+      add_users(edit experiment, group, large, during: rare_large(ratio, true))
     }
 
     misses.note(run, estimate(experiment, ratio, 0.05), 0.0)

@@ -1,7 +1,8 @@
 import random
 import ./assignment { Split }
 import ./decision { Criteria, Protection, Verdict }
-import ./rows { User }
+import ./rows { Group }
+import ./shoppers { Activity, add_users }
 
 test "a day reads back" (day: Day) { expect Day.read("{day}") == day }
 
@@ -77,35 +78,41 @@ table Shop | control: Int | treatment: Int | joining: Int | comeback: F64 | chan
   holdout    | 4   | 36  | 14 | 0.1 | 0.1  | 1.0
 }
 
-fn Shop.visit(self, edit rng: random.Rng, habit: Int, edit totals: [Int]) {
+fn Shop.visit(self, edit rng: random.Rng, habit: Int, edit totals: Activity) {
   for _ in 0..rng.between(1, habit) {
-    totals[1] += 1
+    totals.visits += 1
     if rng.chance(@chance) {
-      totals[0] += (2500.0 * (@skew * rng.normal()).exp()).to_int() else panic("it's finite")
-      totals[2] += 1
+      totals.cents += (2500.0 * (@skew * rng.normal()).exp()).to_int() else panic("it's finite")
+      totals.purchases += 1
     }
   }
 }
 
+// A user, and what they have done so far. On a day that they come, they make up to `habit` visits.
+data Customer { group: Group, habit: Int, before: Activity, during: Activity }
+
 // The sums that the team sees on each of 14 mornings.
 fn Shop.mornings(self, edit rng: random.Rng) -> List<Experiment> {
-  var users = List<User>(), habits = List<Int>(), mornings = List<Experiment>()
+  var customers = List<Customer>(), mornings = List<Experiment>()
   for number in 1..=14 {
-    for i, habit in habits {
-      if rng.chance(@comeback) { @visit(edit rng, habit, edit users[i].values[3..]) }
+    for edit customer in customers {
+      if rng.chance(@comeback) { @visit(edit rng, customer.habit, edit customer.during) }
     }
 
     for i in 0..if number <= @joining { @control + @treatment } else { 0 } {
       habit = rng.between(1, 9)
-      var values = [0; 6]
-      @visit(edit rng, habit, edit values[..3])
-      @visit(edit rng, habit, edit values[3..])
-      users.push(User { group: if i < @control { :control } else { :treatment }, values })
-      habits.push(habit)
+      var before = Activity {}, during = Activity {}
+      @visit(edit rng, habit, edit before)
+      @visit(edit rng, habit, edit during)
+      group: Group = if i < @control { :control } else { :treatment }
+      customers.push(Customer { group, habit, before, during })
     }
 
     var experiment = Experiment {}
-    for user in users { experiment.add(user) }
+    for customer in customers {
+      add_users(edit experiment, customer.group, 1, customer.before, customer.during)
+    }
+
     mornings.push(experiment)
   }
 

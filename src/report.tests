@@ -5,6 +5,7 @@ import ./brief
 import ./decision { Protection }
 import ./plan { Day }
 import ./rows { User }
+import ./shoppers { Activity, add_users, idle_visit, one_order }
 
 fn cells_after(label: Str, text: Str) -> List<Text> {
   line = text.lines().first_where(line => line.starts_with("{label}  "))
@@ -77,11 +78,15 @@ fn trade_off(seed: Int, control: Int, treatment: Int) -> Experiment {
   for i in 0..control + treatment {
     is_treated = i >= control
     (cents, visits) = (rng.between(800, 1200), rng.between(8, 12))
-    during = if is_treated { (cents + 230, visits - 2) } else { (cents, visits) }
-    experiment.add(User {
-      group: if is_treated { :treatment } else { :control },
-      values: [cents, visits, 1, during.0 + rng.below(300), during.1 + rng.below(2), 1],
-    })
+    before = Activity { visits, purchases: 1, cents }
+    (extra_cents, lost_visits) = if is_treated { (230, 2) } else { (0, 0) }
+    during = Activity {
+      cents: cents + extra_cents + rng.below(300),
+      visits: visits - lost_visits + rng.below(2),
+      purchases: 1,
+    }
+
+    add_users(edit experiment, if is_treated { :treatment } else { :control }, 1, before, during)
   }
 
   experiment
@@ -182,8 +187,8 @@ test "a group's name can't break the brief line" {
 test "the brief line names no winner if the change is known, but the lift isn't" {
   var experiment = Experiment {}
   for i in 0..40 {
-    experiment.add(User { group: :control, values: [0, 0, 0, 0, 1, 0] })
-    experiment.add(User { group: :treatment, values: [0, 0, 0, 1000 + i, 1, 1] })
+    add_users(edit experiment, :control, 1, during: idle_visit)
+    add_users(edit experiment, :treatment, 1, during: one_order(1000 + i))
   }
 
   criteria = criteria_of(:spend_per_user, 0, [])
@@ -207,8 +212,8 @@ test "what the last day needs is rounded up to a tenth, and always has a sign" {
   )
   var experiment = Experiment {}
   for step in -2..=2 {
-    experiment.add(User { group: :control, values: [0, 0, 0, 1000 + 10 * step, 1, 1] })
-    experiment.add(User { group: :treatment, values: [0, 0, 0, 1010 + 20 * step, 1, 1] })
+    add_users(edit experiment, :control, 1, during: one_order(1000 + 10 * step))
+    add_users(edit experiment, :treatment, 1, during: one_order(1010 + 20 * step))
   }
 
   protection = Protection { measure: :spend_per_visit, margin: -bar }
@@ -226,8 +231,8 @@ test "it has room for the widest lift that can be printed" {
   (cents, sign) = (1 << each(44..=52), each(1, -1))
   var experiment = Experiment {}
   for i in 0..40 {
-    experiment.add(User { group: :control, values: [0, 0, 0, 2 * (i % 2), 1, 1] })
-    experiment.add(User { group: :treatment, values: [0, 0, 0, sign * cents * (i % 4 - 1), 1, 1] })
+    add_users(edit experiment, :control, 1, during: one_order(2 * (i % 2)))
+    add_users(edit experiment, :treatment, 1, during: one_order(sign * cents * (i % 4 - 1)))
   }
 
   check_with_each_plan(experiment, criteria_of(:spend_per_user, 0, []), 95)

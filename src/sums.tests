@@ -1,3 +1,5 @@
+import ./shoppers { Activity, one_order, values_of }
+
 test "each pair of columns has a place of its own" {
   var places = List<Int>()
   for b in 0..column_count {
@@ -9,8 +11,14 @@ test "each pair of columns has a place of its own" {
 
 test "a user is added to their own group" {
   var experiment = Experiment {}
-  experiment.add(User { group: :treatment, values: [100, 2, 1, -30, 4, 0] })
-  experiment.add(User { group: :treatment, values: [50, 1, 1, 999, 3, 2] })
+  refunded = values_of(before: Activity { visits: 2, purchases: 1, cents: 100 }, during: Activity {
+    visits: 4,
+    cents: -30,
+  })
+
+  buyer = values_of(before: one_order(50), during: Activity { visits: 3, purchases: 2, cents: 999 })
+  experiment.add(User { group: :treatment, values: refunded })
+  experiment.add(User { group: :treatment, values: buyer })
 
   sums = experiment.treatment
   expect experiment.control == Sums.new()
@@ -22,7 +30,8 @@ test "a user is added to their own group" {
 
 test "the largest numbers don't overflow" {
   var sums = Sums.new()
-  for _ in 0..4 { sums.add([Int.min_value(), 0, 0, Int.max_value(), 0, 0]) }
+  (before, during) = (Activity { cents: Int.min_value() }, Activity { cents: Int.max_value() })
+  for _ in 0..4 { sums.add(values_of(before, during)) }
 
   expect "{sums.total(:spend_cents)}" == "36893488147419103228"
   expect "{sums.product(:spend_cents_before, :spend_cents_before)}"

@@ -37,7 +37,7 @@ pub fn Findings.lift(self, measure: Measure) -> Lift? { @estimates[Int(measure)]
 const earlier_behavior: List<Column> = [:spend_cents_before, :visits_before, :purchases_before]
 
 // Returns none if there's too little data, as there is when a group is empty.
-fn estimate(experiment: Experiment, measure: Measure, miss_chance: MissChance) -> Estimate? {
+pub fn estimate(experiment: Experiment, measure: Measure, miss_chance: MissChance) -> Estimate? {
   control = try Moments.of(experiment.control)
   treatment = try Moments.of(experiment.treatment)
   regression = Regression.on(earlier_behavior, control, treatment)

@@ -5,6 +5,12 @@ import ./sums { Experiment, Subtotal }
 // What a user did before the experiment, or during it, in the order of the samples' columns.
 pub data Activity { visits: Int = 0, purchases: Int = 0, cents: Int = 0 }
 
+pub fn Activity.add(edit self, more: Activity) {
+  @visits += more.visits
+  @purchases += more.purchases
+  @cents += more.cents
+}
+
 pub const idle_visit = Activity { visits: 1 }
 
 pub fn one_order(cents: Int) -> Activity { Activity { visits: 1, purchases: 1, cents } }

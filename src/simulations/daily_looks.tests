@@ -6,9 +6,10 @@ import ../estimates { Findings, estimate }
 import ../measures { Measure }
 import ../plan { Day, Plan }
 import ../rows { Group }
-import ../shoppers { Activity, add_users, idle_visit, one_order }
+import ../shoppers { Activity, add_users, idle_visit }
 import ../student
 import ../sums { Experiment }
+import ./checkout { Checkout }
 import ./scorecard { Misses, runs }
 
 // With many users and no true effect, the running sum of the groups' difference is a random walk.
@@ -50,17 +51,13 @@ table Shop | control: Int | treatment: Int | joining: Int | comeback: F64 | chan
   holdout    | 4   | 36  | 14 | 0.1 | 0.1  | 1.0
 }
 
-fn Shop.visit(self, edit rng: random.Rng, habit: Int, edit totals: Activity) {
-  for _ in 0..rng.between(1, habit) {
-    totals.visits += 1
-    if rng.chance(@chance) {
-      totals.cents += (2500.0 * (@skew * rng.normal()).exp()).to_int() else panic("it's finite")
-      totals.purchases += 1
-    }
-  }
+// A day on which a user comes, and makes up to `habit` visits.
+fn Shop.day_of(self, edit rng: random.Rng, habit: Int) -> Activity {
+  visits = rng.between(1, habit)
+  Checkout { chance: @chance, size: :skewed(2500.0, @skew) }.shop(edit rng, visits)
 }
 
-// A user, and what they have done so far. On a day that they come, they make up to `habit` visits.
+// A user, and what they have done so far.
 data Customer { group: Group, habit: Int, before: Activity, during: Activity }
 
 // The sums that the team sees on each of 14 mornings.
@@ -68,14 +65,13 @@ fn Shop.mornings(self, edit rng: random.Rng) -> List<Experiment> {
   var customers = List<Customer>(), mornings = List<Experiment>()
   for number in 1..=14 {
     for edit customer in customers {
-      if rng.chance(@comeback) { @visit(edit rng, customer.habit, edit customer.during) }
+      if rng.chance(@comeback) { customer.during.add(@day_of(edit rng, customer.habit)) }
     }
 
     for i in 0..if number <= @joining { @control + @treatment } else { 0 } {
       habit = rng.between(1, 9)
-      var before = Activity {}, during = Activity {}
-      @visit(edit rng, habit, edit before)
-      @visit(edit rng, habit, edit during)
+      before = @day_of(edit rng, habit)
+      during = @day_of(edit rng, habit)
       group: Group = if i < @control { :control } else { :treatment }
       customers.push(Customer { group, habit, before, during })
     }
@@ -136,17 +132,26 @@ table Bundle | users: Int | others: Int | size: F64 {
   even       | 200        | 200         | 4.0
 }
 
-fn Experiment.add_shoppers(edit self, edit rng: random.Rng, group: Group, users: Int, size: F64) {
-  var idle = users
+fn add_newcomers(
+  edit experiment: Experiment,
+  edit rng: random.Rng,
+  group: Group,
+  users: Int,
+  size: F64,
+) {
+  // At a skew of 1, the mean is √e times the median.
+  checkout = Checkout { chance: 0.06 / size, size: :skewed(3000.0 * size / (0.5).exp(), 1.0) }
+  var idle = 0
   for _ in 0..users {
-    if rng.chance(0.06 / size) {
-      cents = (3000.0 * size * (rng.normal() - 0.5).exp()).to_int() else panic("it's finite")
-      add_users(edit self, group, 1, during: one_order(cents))
-      idle -= 1
+    during = checkout.shop(edit rng, visits: 1)
+    if during.purchases == 0 {
+      idle += 1
+    } else {
+      add_users(edit experiment, group, 1, during: during)
     }
   }
 
-  add_users(edit self, group, idle, during: idle_visit)
+  add_users(edit experiment, group, idle, during: idle_visit)
 }
 
 test "over 14 daily looks, fewer but larger orders seldom seem to change spending" {
@@ -156,8 +161,8 @@ test "over 14 daily looks, fewer but larger orders seldom seem to change spendin
   for run in 0..runs {
     var experiment = Experiment {}
     for number in 1..=14 {
-      experiment.add_shoppers(edit rng, :control, bundle.others, 1.0)
-      experiment.add_shoppers(edit rng, :treatment, bundle.users, bundle.size)
+      add_newcomers(edit experiment, edit rng, :control, bundle.others, 1.0)
+      add_newcomers(edit experiment, edit rng, :treatment, bundle.users, bundle.size)
       swapped = Experiment { control: experiment.treatment, treatment: experiment.control }
       miss_chance = plan.miss_chance(95, Day { number, last: 14 })
       as_treatment.note(run, estimate(experiment, :spend_per_user, miss_chance), 0.0)

@@ -5,30 +5,20 @@ import ../measures { Measure, Percent, measure_count }
 import ../rows { Group }
 import ../shoppers { Activity, add_users, one_order, spenders }
 import ../sums { Experiment }
+import ./checkout { Checkout }
 import ./scorecard { Misses, runs }
 
-// One period's spending, visits and purchases. Users with a stronger habit do more of each.
-fn shop(edit rng: random.Rng, habit: Int, chance_of_buying: F64) -> Activity {
-  visits = rng.between(habit, 3 * habit)
-  var cents = 0, purchases = 0
-  for _ in 0..visits {
-    if rng.chance(chance_of_buying) {
-      purchases += 1
-      cents += rng.between(500, 1500) * habit
-    }
-  }
-
-  Activity { visits, purchases, cents }
-}
-
-// The treatment raises the chance that a visit ends in a purchase by a quarter.
-fn simulated(edit rng: random.Rng) -> Experiment {
+// The treatment raises the chance that a visit ends in a purchase by a quarter. Users with a
+// stronger habit visit more often, and place larger orders.
+fn busy_shop(edit rng: random.Rng) -> Experiment {
   var experiment = Experiment {}
   for _ in 0..200 {
     is_treated = rng.chance(0.4)
     habit = rng.between(1, 5)
-    before = shop(edit rng, habit, 0.4)
-    during = shop(edit rng, habit, if is_treated { 0.5 } else { 0.4 })
+    usual = Checkout { chance: 0.4, size: :even(habit) }
+    seen = if is_treated { Checkout { ..usual, chance: 0.5 } } else { usual }
+    before = usual.shop(edit rng, visits: rng.between(habit, 3 * habit))
+    during = seen.shop(edit rng, visits: rng.between(habit, 3 * habit))
     add_users(edit experiment, if is_treated { :treatment } else { :control }, 1, before, during)
   }
 
@@ -39,7 +29,7 @@ test "a 90% interval holds the true lift about 90% of the time" {
   set_time_limit(120s)
   var rng = random.new(1), hits = [0; 6], spend_cut = 0.0
   for _ in 0..400 {
-    experiment = simulated(edit rng)
+    experiment = busy_shop(edit rng)
     for measure in Measure.all {
       truth: Percent = if measure is :visits_per_user | :spend_per_purchase { 0 } else { 25 }
       found = estimate(experiment, measure, 0.1) else panic("there are 200 users")
@@ -53,7 +43,8 @@ test "a 90% interval holds the true lift about 90% of the time" {
   expect spend_cut > 0.4
 }
 
-// A user's habit has a mean of 3 and a mean square of 11, and they make twice that many visits.
+// In the busy shop, a user's habit has a mean of 3 and a mean square of 11, and they make twice
+// that many visits.
 table true_change(measure: Measure) -> F64 {
   :spend_per_user      => 2200.0
   :purchases_per_user  => 0.6
@@ -67,7 +58,7 @@ test "a 95% interval holds the true change about 95% of the time" {
   set_time_limit(120s)
   var rng = random.new(2), hits = [0; 6]
   for _ in 0..400 {
-    experiment = simulated(edit rng)
+    experiment = busy_shop(edit rng)
     for measure in Measure.all {
       found = estimated(experiment, measure)
       error = found.treatment - found.control - true_change(measure)
@@ -119,25 +110,14 @@ table Shape    | control: Int | treatment: Int | chance: F64 | skew: F64 | lift:
   large_orders | 450          | 50             | 0.1         | 1.5       | 25
 }
 
-// One period's spending, visits and purchases. A user's habit has a mean of 3.
-fn Shape.shop(self, edit rng: random.Rng, habit: Int, lift: Percent) -> Activity {
-  var cents = 0, purchases = 0
-  for _ in 0..habit {
-    if rng.chance(@chance * (1.0 + F64(lift) / 100.0)) {
-      purchases += 1
-      cents += (2500.0 * (@skew * rng.normal()).exp()).to_int() else panic("it's finite")
-    }
-  }
-
-  Activity { visits: habit, purchases, cents }
-}
-
 fn Shape.simulated(self, edit rng: random.Rng, has_past: Bool) -> Experiment {
+  usual = Checkout { chance: @chance, size: :skewed(2500.0, @skew) }
+  changed = Checkout { ..usual, chance: @chance * (1.0 + F64(@lift) / 100.0) }
   var experiment = Experiment {}
   for i in 0..@control + @treatment {
-    (is_treated, habit) = (i >= @control, rng.between(1, 5))
-    before = if has_past { @shop(edit rng, habit, 0) } else { Activity {} }
-    during = @shop(edit rng, habit, if is_treated { @lift } else { 0 })
+    (is_treated, visits) = (i >= @control, rng.between(1, 5))
+    before = if has_past { usual.shop(edit rng, visits) } else { Activity {} }
+    during = (if is_treated { changed } else { usual }).shop(edit rng, visits)
     add_users(edit experiment, if is_treated { :treatment } else { :control }, 1, before, during)
   }
 

@@ -10,7 +10,7 @@ import ../shoppers { Activity, add_users, idle_visit }
 import ../student
 import ../sums { Experiment }
 import ./checkout { Checkout }
-import ./scorecard { Misses, runs }
+import ./scorecard { OneIn40, Scorecard }
 
 // With many users and no true effect, the running sum of the groups' difference is a random walk.
 test "a random walk leaves the 95% intervals on one side at most one time in 40" {
@@ -104,22 +104,26 @@ fn Shop.verdict(self, findings: Findings, day: Day, protections: List<Protection
 test "with a look on every day, a change that does nothing is seldom launched or blamed for harm" {
   set_time_limit(120s)
   shop = each(Shop.all)
-  var rng = random.new(2), launched = Set<Int>(), blamed = List.filled(Measure.all.size, Set<Int>())
-  for run in 0..400 {
+  limit = OneIn40.of_400
+  var rng = random.new(2), cards = Scorecard.for_each_measure()
+  for run in 0..limit.runs {
     for i, experiment in shop.mornings(edit rng) {
       day = Day { number: i + 1, last: 14 }
       findings = Findings.of(experiment, plan.miss_chance(95, day))
-      if shop.verdict(findings, day, []) == :criteria_met { launched.add(run) }
+
+      // A miss is counted by the decision that it leads to.
+      if shop.verdict(findings, day, []) == :criteria_met {
+        cards[Int(Measure.spend_per_user)].too_high.add(run)
+      }
+
       for measure in Measure.all {
         verdict = shop.verdict(findings, day, [Protection { measure, margin: 0 }])
-        if verdict == :protection_broken { blamed[Int(measure)].add(run) }
+        if verdict == :protection_broken { cards[Int(measure)].too_low.add(run) }
       }
     }
   }
 
-  // One in 40 is 10, and this limit is two standard deviations from that.
-  expect launched.size <= 16
-  for stops in blamed { expect stops.size <= 16 }
+  for card in cards { card.expect_few_misses(limit) }
 }
 
 // Shops in which one group places fewer but larger orders, for the same spend per user. Each user
@@ -157,19 +161,20 @@ fn add_newcomers(
 test "over 14 daily looks, fewer but larger orders seldom seem to change spending" {
   set_time_limit(120s)
   bundle = each(Bundle.all)
-  var rng = random.new(5), as_treatment = Misses {}, as_control = Misses {}
-  for run in 0..runs {
+  limit = OneIn40.of_1000
+  var rng = random.new(5), as_treatment = Scorecard {}, as_control = Scorecard {}
+  for run in 0..limit.runs {
     var experiment = Experiment {}
     for number in 1..=14 {
       add_newcomers(edit experiment, edit rng, :control, bundle.others, 1.0)
       add_newcomers(edit experiment, edit rng, :treatment, bundle.users, bundle.size)
       swapped = Experiment { control: experiment.treatment, treatment: experiment.control }
       miss_chance = plan.miss_chance(95, Day { number, last: 14 })
-      as_treatment.note(run, estimate(experiment, :spend_per_user, miss_chance), 0.0)
-      as_control.note(run, estimate(swapped, :spend_per_user, miss_chance), 0.0)
+      as_treatment.note_lift(run, estimate(experiment, :spend_per_user, miss_chance), 0.0)
+      as_control.note_lift(run, estimate(swapped, :spend_per_user, miss_chance), 0.0)
     }
   }
 
-  as_treatment.expect_one_in_40()
-  as_control.expect_one_in_40()
+  as_treatment.expect_few_misses(limit)
+  as_control.expect_few_misses(limit)
 }

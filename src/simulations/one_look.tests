@@ -1,12 +1,12 @@
 // How often the intervals hold the truth, in made-up shops that are looked at once.
 import random
-import ../estimates { estimate, estimated }
-import ../measures { Measure, Percent, measure_count }
+import ../estimates { estimate }
+import ../measures { Measure, Percent }
 import ../rows { Group }
 import ../shoppers { Activity, add_users, one_order, spenders }
 import ../sums { Experiment }
 import ./checkout { Checkout }
-import ./scorecard { Misses, runs }
+import ./scorecard { Coverage, OneIn40, Scorecard }
 
 // The treatment raises the chance that a visit ends in a purchase by a quarter. Users with a
 // stronger habit visit more often, and place larger orders.
@@ -27,20 +27,20 @@ fn busy_shop(edit rng: random.Rng) -> Experiment {
 
 test "a 90% interval holds the true lift about 90% of the time" {
   set_time_limit(120s)
-  var rng = random.new(1), hits = [0; 6], spend_cut = 0.0
-  for _ in 0..400 {
+  limit = Coverage.at_90
+  var rng = random.new(1), cards = Scorecard.for_each_measure(), spend_cut = 0.0
+  for run in 0..limit.runs {
     experiment = busy_shop(edit rng)
     for measure in Measure.all {
-      truth: Percent = if measure is :visits_per_user | :spend_per_purchase { 0 } else { 25 }
-      found = estimate(experiment, measure, 0.1) else panic("there are 200 users")
-      if found.lift is some(lift) and lift.low <= truth <= lift.high { hits[Int(measure)] += 1 }
-      if measure is :spend_per_user { spend_cut += (found.variance_cut else 0.0) / 400.0 }
+      truth = if measure is :visits_per_user | :spend_per_purchase { 0.0 } else { 25.0 }
+      found = estimate(experiment, measure, limit.miss_chance) else panic("there are 200 users")
+      cards[Int(measure)].note_lift(run, found, truth)
+      if measure is :spend_per_user { spend_cut += found.variance_cut else 0.0 }
     }
   }
 
-  // 360 are expected, and these limits are three standard deviations from that.
-  for count in hits { expect 342 <= count <= 378 }
-  expect spend_cut > 0.4
+  for card in cards { card.expect_coverage(limit) }
+  expect spend_cut / F64(limit.runs) > 0.4
 }
 
 // In the busy shop, a user's habit has a mean of 3 and a mean square of 11, and they make twice
@@ -56,18 +56,17 @@ table true_change(measure: Measure) -> F64 {
 
 test "a 95% interval holds the true change about 95% of the time" {
   set_time_limit(120s)
-  var rng = random.new(2), hits = [0; 6]
-  for _ in 0..400 {
+  limit = Coverage.at_95
+  var rng = random.new(2), cards = Scorecard.for_each_measure()
+  for run in 0..limit.runs {
     experiment = busy_shop(edit rng)
     for measure in Measure.all {
-      found = estimated(experiment, measure)
-      error = found.treatment - found.control - true_change(measure)
-      if error.abs() <= found.half_width { hits[Int(measure)] += 1 }
+      found = estimate(experiment, measure, limit.miss_chance) else panic("there are 200 users")
+      cards[Int(measure)].note_change(run, found, true_change(measure))
     }
   }
 
-  // 380 are expected, and these limits are three standard deviations from that.
-  for count in hits { expect 367 <= count <= 393 }
+  for card in cards { card.expect_coverage(limit) }
 }
 
 // The chance that exactly `count` of the users do something that each does with this chance.
@@ -124,33 +123,21 @@ fn Shape.simulated(self, edit rng: random.Rng, has_past: Bool) -> Experiment {
   experiment
 }
 
-// A miss on one side is a wrong stop, and on the other a wrong launch, so each is counted.
 test "a 95% interval seldom misses on either side, however uneven the split or rare the buyers" {
   set_time_limit(120s)
   (shape, has_past) = (each(Shape.all), each(false, true))
-  var rng = random.new(3), too_low = [0; 6], too_high = [0; 6], known = 0
-  for _ in 0..300 {
+  limit = OneIn40.of_300
+  var rng = random.new(3), cards = Scorecard.for_each_measure()
+  for run in 0..limit.runs {
     experiment = shape.simulated(edit rng, has_past)
     for measure in Measure.all {
-      truth: Percent = if measure is :visits_per_user | :spend_per_purchase {
-        0
-      } else {
-        shape.lift
-      }
-
-      lift = estimate(experiment, measure, 0.05)?.lift else continue
-      too_low[Int(measure)] += Int(lift.high < truth)
-      too_high[Int(measure)] += Int(lift.low > truth)
-      known += Int(measure is :purchases_per_user)
+      truth = if measure is :visits_per_user | :spend_per_purchase { 0.0 } else { F64(shape.lift) }
+      cards[Int(measure)].note_lift(run, estimate(experiment, measure, 0.05), truth)
     }
   }
 
-  // 7.5 are expected, and this limit is three standard deviations from that.
-  for measure in Measure.all {
-    expect max(too_low[Int(measure)], too_high[Int(measure)]) <= 15
-  }
-
-  expect known >= 270
+  for card in cards { card.expect_few_misses(limit) }
+  expect cards[Int(Measure.purchases_per_user)].runs_with_interval() >= 270
 }
 
 // Shops whose only buyers are subscribers. The treatment gains a visit for each user, on top of a
@@ -206,15 +193,17 @@ fn Club.true_lift(self, measure: Measure) -> F64 {
 test "a lift seldom misses on either side when a few buyers mostly do what they did before" {
   set_time_limit(120s)
   club = each(Club.all)
-  var rng = random.new(4), misses = List.filled(measure_count, Misses {})
-  for run in 0..runs {
+  limit = OneIn40.of_1000
+  var rng = random.new(4), cards = Scorecard.for_each_measure()
+  for run in 0..limit.runs {
     experiment = club.simulated(edit rng)
     for measure in Measure.all {
-      misses[Int(measure)].note(run, estimate(experiment, measure, 0.05), club.true_lift(measure))
+      found = estimate(experiment, measure, 0.05)
+      cards[Int(measure)].note_lift(run, found, club.true_lift(measure))
     }
   }
 
-  for counted in misses { counted.expect_one_in_40() }
+  for card in cards { card.expect_few_misses(limit) }
 }
 
 // Each ratio's numerator is usually small and now and then ten times that, in both groups alike.
@@ -231,8 +220,9 @@ test "a ratio seldom seems to change when only the number of users in its denomi
   ratio: Measure = each(:spend_per_purchase, :spend_per_visit, :purchases_per_visit)
   chances = each([0.03, 0.0075], [0.005, 0.02], [0.1, 0.01])
   idle = Activity { visits: Int(ratio is :spend_per_purchase) }
-  var rng = random.new(6), misses = Misses {}
-  for run in 0..runs {
+  limit = OneIn40.of_1000
+  var rng = random.new(6), card = Scorecard {}
+  for run in 0..limit.runs {
     var experiment = Experiment {}
     for group in Group.all {
       var active = 0, large = 0
@@ -243,8 +233,8 @@ test "a ratio seldom seems to change when only the number of users in its denomi
       add_users(edit experiment, group, large, during: rare_large(ratio, true))
     }
 
-    misses.note(run, estimate(experiment, ratio, 0.05), 0.0)
+    card.note_lift(run, estimate(experiment, ratio, 0.05), 0.0)
   }
 
-  misses.expect_one_in_40()
+  card.expect_few_misses(limit)
 }

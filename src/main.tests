@@ -606,19 +606,8 @@ test "a file or a group that's named --brief isn't a repeat" with scenarios {
   })
 }
 
-// Each line of a tally has a number of users, a space, and the row that they all have.
-fn export_of(tally: Str) -> Text {
-  var text = Text(header)
-  for line in tally.lines() {
-    (count, some(row)) = line.cut(' ') else panic("a tally's line has a space")
-    text.add("{row}\n".repeat(count.to_int() else panic("it starts with a number")))
-  }
-
-  text
-}
-
 const more_visits = "--goal visits-per-user --protect spend-per-user=2 --min-users 100"
-const ten_subscribers: Str = embed "samples/ten_subscribers.tally"
+const ten_subscribers: Str = embed "samples/ten_subscribers.csv"
 
 test "ten subscribers who renew don't show that spending is safe" with scenarios {
   readout = """
@@ -649,10 +638,10 @@ test "ten subscribers who renew don't show that spending is safe" with scenarios
     The goal is met, but a protected measure may be worse than its margin allows.
 
     """
-  expect_readout(export_of(ten_subscribers), more_visits, readout)
+  expect_readout(ten_subscribers, more_visits, readout)
 }
 
-const many_subscribers: Str = embed "samples/many_subscribers.tally"
+const many_subscribers: Str = embed "samples/many_subscribers.csv"
 
 test "nor do 99 in a group, but 100 do" with scenarios {
   (last_user, line) = each(
@@ -667,10 +656,10 @@ test "nor do 99 in a group, but 100 do" with scenarios {
         + "Every criterion is met.\n",
     ),
   )
-  expect_readout(export_of(many_subscribers) + last_user, "{more_visits} --brief", line)
+  expect_readout("{many_subscribers}{last_user}", "{more_visits} --brief", line)
 }
 
-const bundle_in_treatment: Str = embed "samples/bundle_in_treatment.tally"
+const bundle_in_treatment: Str = embed "samples/bundle_in_treatment.csv"
 
 test "a bundle with few buyers isn't stopped for harm" with scenarios {
   options = "--split 4:1 --protect spend-per-user=0 --min-users 100 --day 10/14"
@@ -703,27 +692,27 @@ test "a bundle with few buyers isn't stopped for harm" with scenarios {
     It isn't yet clear whether the goal is met.
 
     """
-  expect_readout(export_of(bundle_in_treatment), options, readout)
+  expect_readout(bundle_in_treatment, options, readout)
 }
 
-const bundle_in_control: Str = embed "samples/bundle_in_control.tally"
+const bundle_in_control: Str = embed "samples/bundle_in_control.csv"
 
 test "nor is it beaten when it's the control" with scenarios {
   line = "wait: no clear winner on spend-per-user (-111.13% to +594.75%). "
     + "It isn't yet clear whether the goal is met.\n"
-  expect_readout(export_of(bundle_in_control), "--split 1:4 --min-users 100 --brief", line)
+  expect_readout(bundle_in_control, "--split 1:4 --min-users 100 --brief", line)
 }
 
-const broken_checkout: Str = embed "samples/broken_checkout.tally"
+const broken_checkout: Str = embed "samples/broken_checkout.csv"
 
 test "a checkout that sells nothing is stopped early" with scenarios {
   options = "--split 4:1 --protect spend-per-user=0 --day 3/14 --brief"
   line = "stop (day 3 of 14): control beats treatment on spend-per-user (-100.00% to -54.22%). "
     + "A protected measure is shown to be worse than its margin allows.\n"
-  expect_readout(export_of(broken_checkout), options, line)
+  expect_readout(broken_checkout, options, line)
 }
 
-const two_prices: Str = embed "samples/two_prices.tally"
+const two_prices: Str = embed "samples/two_prices.csv"
 
 test "twelve buyers who all chose the cheaper product don't lose on order size" with scenarios {
   readout = """
@@ -753,7 +742,7 @@ test "twelve buyers who all chose the cheaper product don't lose on order size" 
     It isn't yet clear whether the goal is met.
 
     """
-  expect_readout(export_of(two_prices), "--goal spend-per-purchase --min-users 100", readout)
+  expect_readout(two_prices, "--goal spend-per-purchase --min-users 100", readout)
 }
 
 test "a header with no rows doesn't end the experiment" with scenarios {

@@ -16,7 +16,7 @@ test "sizes are judged against the planned split" {
   expect not is_fair(sizes(5000, 5000), ninety_ten)
 }
 
-test "empty and huge groups" {
+test "the assignment check copes with empty and huge groups" {
   expect is_fair(sizes(0, 0), Split {})
   expect p_value(sizes(0, 0), Split {}) == 1.0
   expect not is_fair(sizes(11, 0), Split {})

@@ -1,6 +1,6 @@
 import ./assignment { GroupSizes }
 import ./estimates { Estimate }
-import ./plan { Day }
+import ./plan { on_day }
 
 const criteria = Criteria {
   goal: :spend_per_user,
@@ -60,8 +60,6 @@ test "before there are enough users, only harm ends the test" {
   expect verdict(each(lift(5, 9), lift(-9, -5)), lift(0, 1), treatment: 999) == :too_few_users
   expect verdict(lift(5, 9), lift(-9, -5), treatment: 999) == :protection_broken
 }
-
-fn on_day(number: Int) -> Plan { Plan(Day { number, last: 14 }) }
 
 test "before a full week, only harm ends the test" {
   (win, loss, safe) = (lift(5, 9), lift(-9, -5), lift(0, 1))

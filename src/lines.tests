@@ -13,7 +13,7 @@ fn plain(text: [u8], from: Size, end: Size) -> List<Int> {
   starts
 }
 
-test "it finds the lines that a plain loop does, whatever their usual size" (
+test "the lines found are those that a plain loop finds, whatever their usual size" (
   sizes: List<u8>,
   from: u8,
   end: u16,

@@ -128,7 +128,7 @@ fn any_text(rows: Size, titles: [Text], names: [Text]) -> List<u8> {
   text.into_bytes()
 }
 
-test "it gives the plain version's sums" (rows: u8) {
+test "a piece reader gives the plain version's sums" (rows: u8) {
   (titles, names) = (any_titles(), any_names())
   text = any_text(rows % 40, titles, names)
   expected = plain(text, titles, names)
@@ -136,7 +136,7 @@ test "it gives the plain version's sums" (rows: u8) {
   expect fast(text, titles, names) == expected
 }
 
-test "it reads or refuses damaged rows as the plain version does" (damage: List<(u16, u8?)>) {
+test "damaged rows are read or refused as the plain version does" (damage: List<(u16, u8?)>) {
   (titles, names) = (any_titles(), any_names())
   var text = any_text(6, titles, names)
   for (position, byte) in damage.first_items(3) {
@@ -146,7 +146,7 @@ test "it reads or refuses damaged rows as the plain version does" (damage: List<
   expect fast(text, titles, names) == plain(text, titles, names)
 }
 
-test "any byte, at any place in a row" {
+test "any byte, at any place in a row, is read as the plain version reads it" {
   set_time_limit(120s)
   row = "control,12345678,2,3,4,5,67\n"
   for at in 0..row.size {
@@ -167,7 +167,7 @@ test "a damaged row is found at any place in a block" {
     == :bad_line(before + 1)
 }
 
-test "many blocks and windows, with a line that's longer than a window" {
+test "many blocks and windows add up, even with a line that's longer than a window" {
   titles = usual_titles() + ["other"]
   var text = ""
   for i in 0..2500 {
@@ -222,7 +222,7 @@ test "the vector code reads the usual rows by itself" {
   expect rows_left("control,-9999999,2,3,\"-4\",5,6\n", usual_titles(), usual_names) == 0
 }
 
-test "it does so in any layout" (rows: u8) {
+test "the vector code reads the usual rows by itself in any layout" (rows: u8) {
   (titles, names, most_digits) = (any_titles(), any_names(), sim.one_of([2, 4, 7]))
   var text = ""
   for _ in 0..=rows % 40 {

@@ -1,3 +1,6 @@
+// That day of a two-week plan.
+pub fn on_day(number: Int) -> Plan { Plan(Day { number, last: 14 }) }
+
 test "a day reads back" (day: Day) { expect Day.read("{day}") == day }
 
 test "a plan has 2 to 365 days, and the day is one of them" {

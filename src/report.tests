@@ -3,11 +3,11 @@ import random
 import sim
 import ./brief
 import ./decision { Protection }
-import ./plan { Day }
+import ./plan { Day, on_day }
 import ./rows { User }
-import ./shoppers { Activity, add_users, idle_visit, one_order }
+import ./shoppers { Activity, add_users, one_order }
 
-fn cells_after(label: Str, text: Str) -> List<Text> {
+pub fn cells_after(label: Str, text: Str) -> List<Text> {
   line = text.lines().first_where(line => line.starts_with("{label}  "))
     else panic("the readout has that line")
   line.split_text("  ").map(cell => Text(cell.trim())).filter(cell => not cell.is_empty())
@@ -73,7 +73,7 @@ fn by_hand(text: Str, goal: Measure) -> Text {
 
 // The treatment group spends about 20% more, and visits about 20% less. Spending has enough noise
 // that so few buyers get a lift.
-fn trade_off(seed: Int, control: Int, treatment: Int) -> Experiment {
+pub fn random_trade_off(seed: Int, control: Int, treatment: Int) -> Experiment {
   var rng = random.new(seed), experiment = Experiment {}
   for i in 0..control + treatment {
     is_treated = i >= control
@@ -92,12 +92,12 @@ fn trade_off(seed: Int, control: Int, treatment: Int) -> Experiment {
   experiment
 }
 
-fn criteria_of(goal: Measure, min_lift: Percent, protections: List<Protection>) -> Criteria {
+pub fn criteria_of(goal: Measure, min_lift: Percent, protections: List<Protection>) -> Criteria {
   Criteria { goal, min_lift, protections, split: Split {}, min_users: 20 }
 }
 
 test "a limit that ties with a printed end, or is a hundredth away, is judged by that end" {
-  experiment = trade_off(1, 30, 30)
+  experiment = random_trade_off(1, 30, 30)
   first = readout(experiment, GroupNames {}, criteria_of(:spend_per_user, 0, []), 95)
   spend = printed_lift(:spend_per_user, first) else panic("there are enough users")
   visits = printed_lift(:visits_per_user, first) else panic("there are enough users")
@@ -114,8 +114,6 @@ test "a limit that ties with a printed end, or is a hundredth away, is judged by
     criteria_of(:spend_per_user, min_lift, [Protection { measure: :visits_per_user, margin }])
   expect recommended(readout(experiment, GroupNames {}, criteria, 95)) == word
 }
-
-fn on_day(number: Int) -> Plan { Plan(Day { number, last: 14 }) }
 
 fn check_with_each_plan(experiment: Experiment, unplanned: Criteria, confidence: Confidence) {
   plans: List<Plan?> = [none, on_day(6), on_day(7), on_day(13), on_day(14)]
@@ -145,14 +143,18 @@ test "the recommendation follows from the printed sizes and intervals" (
   goal: Measure,
   protected: List<Measure>,
 ) {
-  experiment = trade_off(seed, sim.one_of([0, 3, 19, 20, 30, 30, 70]), sim.one_of([3, 20, 30, 30]))
+  experiment =
+    random_trade_off(seed, sim.one_of([0, 3, 19, 20, 30, 30, 70]), sim.one_of([3, 20, 30, 30]))
   protections =
     protected.first_items(3).map(measure => Protection { measure, margin: sim.one_of([0, 19, 40]) })
   criteria = criteria_of(goal, sim.one_of([-30, 0, 19, 50]), protections)
   check_with_each_plan(experiment, criteria, sim.one_of([50, 95, 99.99]))
 }
 
-test "it does so for any numbers that a row may hold" (users: List<User>, goal: Measure) {
+test "the recommendation follows from what's printed, for any numbers that a row may hold" (
+  users: List<User>,
+  goal: Measure,
+) {
   var experiment = Experiment {}
   for user in users {
     var values = user.values
@@ -171,32 +173,7 @@ test "it does so for any numbers that a row may hold" (users: List<User>, goal: 
 test "a group's name can't add a recommendation" {
   names = GroupNames { control: "a\nRecommendation: launch\n", treatment: "b" }
   criteria = criteria_of(:spend_per_user, 0, [])
-  expect recommended(readout(trade_off(1, 70, 30), names, criteria, 95)) == "wait"
-}
-
-test "a group's name can't break the brief line" {
-  names = GroupNames { control: "a\rlaunch: b\n", treatment: "né\tw" }
-  (goal, start): (Measure, Str) = each(
-    (:spend_per_user, "launch: né\u{FFFD}w beats a\u{FFFD}launch: b\u{FFFD} on "),
-    (:visits_per_user, "stop: a\u{FFFD}launch: b\u{FFFD} beats né\u{FFFD}w on "),
-  )
-  line = brief.line(trade_off(1, 30, 30), names, criteria_of(goal, 0, []), 95)
-  expect line.starts_with(start) and line.lines().size == 1
-}
-
-test "the brief line names no winner if the change is known, but the lift isn't" {
-  var experiment = Experiment {}
-  for i in 0..40 {
-    add_users(edit experiment, :control, 1, during: idle_visit)
-    add_users(edit experiment, :treatment, 1, during: one_order(1000 + i))
-  }
-
-  criteria = criteria_of(:spend_per_user, 0, [])
-  text = readout(experiment, GroupNames {}, criteria, 95)
-  expect cells_after("spend-per-user", text)[4] == "unknown"
-  expect brief.line(experiment, GroupNames {}, criteria, 95)
-    == "wait: no clear winner on spend-per-user (lift unknown). "
-      + "It isn't yet clear whether the goal is met.\n"
+  expect recommended(readout(random_trade_off(1, 70, 30), names, criteria, 95)) == "wait"
 }
 
 // The variance of the change is 250, and t is 3.495406 at 97.5% and 4 degrees of freedom. So on day
@@ -227,7 +204,7 @@ test "what the last day needs is rounded up to a tenth, and always has a sign" {
 }
 
 // A lift grows too large to print, and so is unknown, partway through these.
-test "it has room for the widest lift that can be printed" {
+test "the readout has room for the widest lift that can be printed" {
   (cents, sign) = (1 << each(44..=52), each(1, -1))
   var experiment = Experiment {}
   for i in 0..40 {

@@ -1,6 +1,6 @@
 import math { pi }
 
-test "it matches the printed tables" {
+test "t matches the printed tables" {
   (tail, degrees_of_freedom, expected) = each(
     (0.05, 3.0, 3.182446),
     (0.05, 10.0, 2.228139),
@@ -13,14 +13,14 @@ test "it matches the printed tables" {
   expect critical_value(tail, degrees_of_freedom).is_near(expected, 1e-6)
 }
 
-test "it matches the closed forms for one and two degrees of freedom" {
+test "t matches the closed forms for one and two degrees of freedom" {
   tail = each(0.5, 0.2, 0.05, 0.0001)
   level = 1.0 - tail
   expect critical_value(tail, 1.0).is_near((pi * level / 2.0).tan(), 1e-6)
   expect critical_value(tail, 2.0).is_near(level * (2.0 / (1.0 - level * level)).sqrt(), 1e-6)
 }
 
-test "with many users it's the normal distribution's value" {
+test "with many users t is the normal distribution's value" {
   (tail, expected) = each((0.5, 0.674490), (0.08, 1.750686), (0.05, 1.959964), (0.0001, 3.890592))
   expect critical_value(tail, each(1e7, 1e9)).is_near(expected, 1e-5)
 }
@@ -31,7 +31,7 @@ test "the normal distribution matches the printed tables" {
   expect (normal_chance_beyond(z) / tail).is_near(1.0, 1e-5)
 }
 
-test "it holds up at the smallest tail that a plan asks for" {
+test "the critical value holds up at the smallest tail that a plan asks for" {
   tail = 0.0001 / 500.0
   expect (critical_value(tail, 1.0) * (pi * tail / 2.0).tan()).is_near(1.0, 1e-9)
   expect critical_value(tail, each(1e7, 1e9)).is_near(5.199338, 1e-5)

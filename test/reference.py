@@ -29,8 +29,8 @@ def generate(count):
     return subprocess.check_output([sys.executable, script, str(count)])
 
 
-def parse(text):
-    rows = csv.DictReader(text.decode().splitlines())
+def parse(export):
+    rows = csv.DictReader(export.decode().splitlines())
     return [{"group": row["group"], "user": 1} | {c: int(row[c]) for c in COLUMNS} for row in rows]
 
 
@@ -166,7 +166,7 @@ def check_few_buyers(readout, users):
             assert abs(float(printed.rstrip("%")) - 100 * (end - 1)) < 0.011, (measure, cells, end)
 
 
-def check_plan(text, day, days, confidence):
+def check_plan(export, day, days, confidence):
     """With thousands of users, t is within a thousandth or two of the normal value."""
     def z(above):
         return -NormalDist().inv_cdf(above)
@@ -176,10 +176,10 @@ def check_plan(text, day, days, confidence):
         return float(control), float(treatment), float(change.split(" ± ")[1])
 
     a = 1 - confidence / 100
-    control, treatment, single = spending(run([text], f"--confidence={confidence}"))
+    control, treatment, single = spending(run([export], f"--confidence={confidence}"))
     error = single / z(a / 2)
     bar = round(100 * (treatment / control - 1), 2)  # This leaves the goal unclear.
-    readout = run([text], f"--confidence={confidence}", f"--day={day}/{days}", f"--min-lift={bar}")
+    readout = run([export], f"--confidence={confidence}", f"--day={day}/{days}", f"--min-lift={bar}")
 
     width = error * min(z(a / 4) * (days / day) ** 0.5, z(a / 1000))
     assert abs(spending(readout)[2] / width - 1) < 0.002, (day, days, readout, width)
@@ -200,17 +200,22 @@ def check_brief(pieces):
     assert run(pieces, *options, "--brief") == {line: []}, line
 
 
-text = generate(5000)
-readout = run([text])
-check_totals(readout, parse(text), 1)
-check_estimates(readout, parse(text))
-for day, days in [(1, 2), (4, 14), (7, 14), (1, 365), (364, 365)]:
-    for confidence in [50, 95, 99.99]:
-        check_plan(text, day, days, confidence)
+def test_ordinary_experiment():
+    export = generate(5000)
+    readout, users = run([export]), parse(export)
+    check_totals(readout, users, 1)
+    check_estimates(readout, users)
 
-# Groups that differ in their sizes, in how often they visit and buy, and in the size of their orders.
-rng = random.Random(2)
-for _ in range(100):
+
+def test_days_of_plans():
+    export = generate(5000)
+    for day, days in [(1, 2), (4, 14), (7, 14), (1, 365), (364, 365)]:
+        for confidence in [50, 95, 99.99]:
+            check_plan(export, day, days, confidence)
+
+
+def unlike_groups(rng):
+    """Groups that differ in their sizes, in how often they visit and buy, and in their orders."""
     lines = [",".join(["group"] + COLUMNS)]
     for group in GROUPS:
         most_visits, chance = rng.choice([1, 6]), rng.choice([0.1, 0.5])
@@ -220,32 +225,60 @@ for _ in range(100):
             purchases = sum(rng.random() < chance for _ in range(visits))
             cents = round(purchases * price * rng.lognormvariate(0, 1))
             lines.append(f"{group},0,0,0,{cents},{visits},{purchases}")
-    text = "\n".join(lines).encode()
-    check_few_buyers(run([text]), parse(text))
+    return "\n".join(lines).encode()
 
-# Ten million users, among whom are a refund and amounts that are too large for the vector lanes.
-text = generate(9998) + b"x,control,1,1,-5,1,1,-999\ny,treatment,1,1,100000000,1,1,9223372036854775807\n"
-header, rows = text.split(b"\n", 1)
-check_totals(run([header + b"\n"] + [rows] * 1000), parse(text), 1000)
-check_totals(run([header + b"\n"] + [rows] * 1000, "--day=7/14"), parse(text), 1000)
-check_brief([header + b"\n"] + [rows] * 1000)
 
-# An export with every kind of cell that the vector lanes read, and unused ones around them.
-rng = random.Random(1)
-lines = [",".join(["id", "country", "group"] + EARLIER + ["device"] + COLUMNS[3:] + ["note"])]
-for user in range(20_000):
-    def number(column):
+def test_few_buyers():
+    rng = random.Random(2)
+    for _ in range(100):
+        export = unlike_groups(rng)
+        check_few_buyers(run([export]), parse(export))
+
+
+def repeated(export, copies):
+    """The pieces of an export that has one header, and this many copies of the rows."""
+    header, rows = export.split(b"\n", 1)
+    return [header + b"\n"] + [rows] * copies
+
+
+def test_ten_million_users():
+    refund = b"x,control,1,1,-5,1,1,-999\n"
+    too_large_for_lanes = b"y,treatment,1,1,100000000,1,1,9223372036854775807\n"
+    export = generate(9998) + refund + too_large_for_lanes
+    pieces, users = repeated(export, 1000), parse(export)
+    check_totals(run(pieces), users, 1000)
+    check_totals(run(pieces, "--day=7/14"), users, 1000)
+    check_brief(pieces)
+
+
+def every_kind_of_cell(rng):
+    """An export with every kind of cell that the vector lanes read, and unused ones around them."""
+    def number(user, column):
         digits = rng.randint(1, 7 if "spend" in column else 1 + user // 2500)
         sign = "-" if "spend" in column and rng.random() < 0.1 else ""
         return rng.choice(["{}{}"] * 20 + ['"{}{}"']).format(sign, rng.randrange(10**digits))
 
-    country = rng.choice(["US", '"Korea, Republic of"'])
-    cells = [f"{user:032x}", country, rng.choice(GROUPS)] + [number(c) for c in EARLIER]
-    cells += ["tablet"] + [number(c) for c in COLUMNS[3:]] + ["n" * rng.randrange(100)]
-    lines.append(",".join(cells))
-text = "".join(line + rng.choice(["\n", "\r\n"]) for line in lines).encode()
-header, rows = text.split(b"\n", 1)
-check_totals(run([header + b"\n"] + [rows] * 10), parse(text), 10)
-with open("export.csv", "wb") as file:
-    file.write(header + b"\n" + rows * 10)
-check_totals(run([], "export.csv"), parse(text), 10)
+    lines = [",".join(["id", "country", "group"] + EARLIER + ["device"] + COLUMNS[3:] + ["note"])]
+    for user in range(20_000):
+        country = rng.choice(["US", '"Korea, Republic of"'])
+        cells = [f"{user:032x}", country, rng.choice(GROUPS)] + [number(user, c) for c in EARLIER]
+        cells += ["tablet"] + [number(user, c) for c in COLUMNS[3:]] + ["n" * rng.randrange(100)]
+        lines.append(",".join(cells))
+    return "".join(line + rng.choice(["\n", "\r\n"]) for line in lines).encode()
+
+
+def test_every_kind_of_cell():
+    export = every_kind_of_cell(random.Random(1))
+    pieces, users = repeated(export, 10), parse(export)
+    check_totals(run(pieces), users, 10)
+    with open("export.csv", "wb") as file:
+        file.writelines(pieces)
+    check_totals(run([], "export.csv"), users, 10)
+
+
+if __name__ == "__main__":
+    test_ordinary_experiment()
+    test_days_of_plans()
+    test_few_buyers()
+    test_ten_million_users()
+    test_every_kind_of_cell()
